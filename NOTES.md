@@ -1,0 +1,20 @@
+# Notes
+
+## Open questions
+SPEC.md is a brief, so most of the game's detail was decided here. README.md has the rules as a player needs them. These choices are the ones that the owner may want to change.
+
+- **A push erodes three cells, where the spec says "a cell".** On a hex board, a river that trades one cell for another never gets longer unless it touches itself, so it could never grow a loop. A bend therefore erodes the cell straight beyond it, and also the one on each side that keeps the river unbroken.
+- **How short can an oxbow be?** A shortcut that skips one or two cells has only clipped a corner, so those cells become silt. Three or more become a lake.
+- **Where do farms come from?** Each bank starts with three, and silt that outlasts the next push becomes one. Otherwise a loop is nearly always cut off before it has a farm inside.
+- **When does a game end?** After twelve pushes each, or sooner if no bend can be pushed.
+- **What is a position?** All that's on the board: the river, silt, farms and lakes. Whose turn it is doesn't count.
+- **Should a game outlive a connection, or the server?** Today it doesn't. There are no accounts, and nothing is saved.
+
+## What must always hold
+1. The river is one unbroken path from the source to the sea, and never visits a cell twice.
+2. The river never rests against itself. Where it touches, it takes the shortcut.
+3. Every cell that isn't river belongs to exactly one bank, and nobody can walk from one bank to the other without crossing the river.
+4. No position comes up twice in a game.
+5. Each piece of land, farm and lake scores once, for the bank that it's on now.
+6. Nobody pushes out of turn, in someone else's game or after the end, and a refused push changes nothing.
+7. Nobody is left in a game whose other player has gone.
