@@ -1,0 +1,81 @@
+// Handles one connection: it passes each line to the lobby, and sends what the lobby has to say.
+import net
+import shared_state
+import tasks
+import server/listener
+import ./lobby { ClientId, SharedLobby }
+import ./protocol
+
+const max_line_size = 256
+const browsing_timeout = 30m
+
+pub const options: listener.Options = listener.Options {
+  idle_timeout: browsing_timeout,
+  read_timeout: 5m,
+  shutdown_timeout: 4s,
+  files_per_connection: 0,
+  limits: tasks.Limits { cpu: :per_slice(10s), memory: 4 << 20 },
+}
+
+// However the connection ends, even in a panic, this is dropped and the client leaves the lobby.
+unique type Presence { id: ClientId } cleanup depart(id)
+
+fn depart(id: ClientId) {
+  shared_state.change(SharedLobby, (state, tx) => state.depart(edit tx, id))
+}
+
+pub fn handle_connection(edit connection: listener.Connection) {
+  client = Presence { id: shared_state.change(SharedLobby, (state, tx) => state.arrive(edit tx)) }
+  var has_sent_command = false
+  loop {
+    send_output(edit connection, client.id)
+    line = read_line_or_output(edit connection, client.id) else continue
+    if line.trim().is_empty() { continue }
+
+    if protocol.parse(line) is some(command) {
+      has_sent_command = true
+      shared_state.change(SharedLobby, (state, tx) => state.run(edit tx, client.id, command))
+      if command is :quit { break }
+    } else {
+      shared_state.change(
+        SharedLobby,
+        (state, tx) => state.refuse(edit tx, client.id, "that isn't a command"),
+      )
+
+      // A stranger may be speaking some other protocol, but a typo mustn't cost a player the game.
+      if not has_sent_command { break }
+    }
+  }
+
+  send_output(edit connection, client.id)
+}
+
+fn send_output(edit connection: listener.Connection, id: ClientId) {
+  connection.send(shared_state.change(SharedLobby, (state, _) => state.take_output(id)))
+}
+
+// Returns none if there's something to send before a line arrives.
+fn read_line_or_output(edit connection: listener.Connection, id: ClientId) -> List<u8>? {
+  // A player may think or wait for any length of time. TCP keepalive drops a dead one.
+  is_seated = shared_state.read(SharedLobby, state => state.is_seated(id))
+  connection.idle_timeout = if is_seated { forever } else { browsing_timeout }
+  connection.mark_idle()
+  connection.read_line_or(
+    max_line_size,
+    lobby.output_added(id),
+    () => shared_state.read(SharedLobby, state => state.has_output(id)),
+  )
+}
+
+// The listener calls this whenever a connection ends, unless handle_connection returned normally.
+pub fn send_goodbye(socket: net.Conn, reason: listener.EndReason) {
+  message = match reason {
+    :full => "The server is full. Try again later.\n"
+    :draining => "The server is shutting down.\n"
+    :idle => "You've been silent for too long. Goodbye.\n"
+    :too_long => "That line is too long. Goodbye.\n"
+    :stopped(_) | :closed | :aborted => return
+  }
+
+  _ = Net.write(socket, message)
+}
