@@ -1,0 +1,145 @@
+// The river's course, and how pushing a bend changes it.
+import ./hex { Cell }
+
+pub const source = Cell { column: 12, row: 0 }
+pub const mouth = Cell { column: 12, row: hex.rows - 1 }  // The sea is just south of it.
+
+pub type River { pub readonly course: List<Cell> }
+  // **One path.** It runs unbroken from the source to the sea, and never visits a cell twice.
+  claim runs_to_sea(@course) and never_revisits(@course)
+  // **No touching.** It never rests against itself.
+  claim never_touches(@course)
+
+pub spec fn runs_to_sea(path: [Cell]) -> Bool {
+  path.size >= 2
+    and path[0] == source
+    and path[path.size - 1] == mouth
+    and every i in 1..path.size { path[i - 1].touches(path[i]) }
+}
+
+spec fn never_revisits(path: [Cell]) -> Bool {
+  every j in 0..path.size {
+    every i in 0..j { path[i] != path[j] }
+  }
+}
+
+spec fn never_touches(path: [Cell]) -> Bool {
+  every j in 0..path.size {
+    every i in 0..j - 1 { not path[i].touches(path[j]) }
+  }
+}
+
+// Returns none if no river could run this way.
+pub fn along(take course: List<Cell>) -> River? {
+  if course.size < 2 or course[0] != source or course[course.size - 1] != mouth { return none }
+  is_sound = every j in 0..course.size {
+    every i in 0..j {
+      course[i] != course[j] and course[i].touches(course[j]) == (i == j - 1)
+    }
+  }
+
+  if is_sound { River { course } } else { none }
+}
+
+pub fn River.covers(self, cell: Cell) -> Bool { @course.has(cell) }
+
+// ## Pushing a bend
+
+pub type CannotPush = not_river | fixed_end | straight | off_board
+
+// What a push did to the river.
+pub data Shift {
+  river: River,
+  eroded: [Cell; 3],
+  bypassed: List<List<Cell>>,  // the stretch that each shortcut left out
+}
+
+// Returns the three cells around the outside of a bend, from upstream to downstream. They begin
+// opposite the cell after the bend, and end opposite the one before it.
+fn arc_around(before: Cell, bend: Cell, after: Cell) -> [Cell; 3] {
+  proved require before.touches(bend) and bend.touches(after)
+  proved require before != after and not before.touches(after)
+  claim if succeeds {
+    before.touches(result[0])
+      and result[0].touches(result[1])
+      and result[1].touches(result[2])
+      and result[2].touches(after)
+      and result[0] != result[2]
+  }
+
+  claim if succeeds {
+    every cell in result { cell.touches(bend) and cell != before and cell != after }
+  }
+
+  first = hex.cell_at(2 * bend.column - after.column, 2 * bend.row - after.row)
+    else fail CannotPush.off_board
+  if first == before { fail CannotPush.straight }
+
+  tip = hex.cell_at(first.column + bend.column - before.column, first.row + bend.row - before.row)
+    else fail CannotPush.off_board
+  last = hex.cell_at(2 * bend.column - before.column, 2 * bend.row - before.row)
+    else fail CannotPush.off_board
+  [first, tip, last]
+}
+
+// The river leaves the bend's cell and flows around the outside of it, and then takes every
+// shortcut that this has opened.
+pub fn River.pushed(self, bend: Cell) -> Shift {
+  // A push moves the river off the bend, and onto nothing but cells beside it that were dry.
+  claim if succeeds { @covers(bend) and not result.river.covers(bend) }
+  claim if succeeds {
+    every cell in result.eroded { cell.touches(bend) and not @covers(cell) }
+  }
+
+  claim if succeeds {
+    every cell in result.river.course { @covers(cell) or result.eroded.has(cell) }
+  }
+
+  at = @course.find(bend) else fail CannotPush.not_river
+  if at == 0 or at == @course.size - 1 { fail CannotPush.fixed_end }
+
+  eroded = arc_around(@course[at - 1], bend, @course[at + 1])
+  prove every cell in eroded { not @covers(cell) }
+  (river, bypassed) = take_shortcuts(detour(@course, at, eroded))
+  Shift { river, eroded, bypassed }
+}
+
+// Returns the course with `arc` in place of the cell at `at`. It may touch itself.
+fn detour(course: [Cell], at: Int, arc: [Cell; 3]) -> List<Cell> {
+  proved require runs_to_sea(course) and never_revisits(course) and 0 < at < course.size - 1
+  proved require course[at - 1].touches(arc[0]) and arc[2].touches(course[at + 1])
+  proved require arc[0].touches(arc[1]) and arc[1].touches(arc[2]) and arc[0] != arc[2]
+  proved require every cell in arc { not course.has(cell) }
+  claim runs_to_sea(result) and never_revisits(result)
+  claim every cell in result { cell != course[at] and (course.has(cell) or arc.has(cell)) }
+
+  course[..at] + arc + course[at + 1..]
+}
+
+// From each cell, the water goes on to the cell that's furthest downstream of those it touches.
+fn take_shortcuts(path: [Cell]) -> (River, List<List<Cell>>) {
+  proved require runs_to_sea(path) and never_revisits(path)
+  claim every cell in result.0.course { path.has(cell) }
+
+  var course: List<Cell> = [source], bypassed = List<List<Cell>>(), at = 0
+  while at < path.size - 1 {
+    invariant 0 <= at < path.size
+    invariant course.size >= 1 and course[0] == source and course[course.size - 1] == path[at]
+    invariant every i in 1..course.size { course[i - 1].touches(course[i]) }
+    invariant never_revisits(course) and never_touches(course)
+    invariant every cell in course { path.has(cell) }
+
+    // Nothing downstream can meet the course again, except by carrying on from its end.
+    invariant every i in 0..course.size - 1 {
+      every j in at + 1..path.size { course[i] != path[j] and not course[i].touches(path[j]) }
+    }
+
+    next = path.find_last_where(cell => path[at].touches(cell)) else panic("the path is unbroken")
+    prove next > at
+    if next > at + 1 { bypassed.push(copy path[at + 1..next]) }
+    course.push(path[next])
+    at = next
+  }
+
+  (River { course }, bypassed)
+}
