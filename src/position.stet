@@ -32,7 +32,7 @@ pub fn opening() -> Position {
 }
 
 // The river washes away whatever it covers.
-fn Position.new(take river: River, take features: Map<Cell, Terrain>) -> Position {
+pub fn Position.new(take river: River, take features: Map<Cell, Terrain>) -> Position {
   features.retain((cell, terrain) => terrain != :land and not river.covers(cell))
   Position { river, features }
 }

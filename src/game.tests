@@ -1,0 +1,58 @@
+import ./river
+
+fn cell(name: Str) -> Cell { hex.cells(name)[0] }
+
+fn after(bends: Str) -> Game {
+  var game = Game()
+  for bend in hex.cells(bends) { _ = game.play(game.turn(), bend) }
+  game
+}
+
+test "West goes first, and then they take turns" {
+  var game = Game()
+  expect game.play(:east, cell("s9")) fails Illegal.not_your_turn
+  _ = game.play(:west, cell("s9"))
+  expect game.play(:west, cell("g5")) fails Illegal.not_your_turn
+  _ = game.play(:east, cell("g5"))
+  expect game.turn() == :west and game.verdict() is none
+}
+
+test "a push that recreates an earlier position is refused" {
+  var game = after("h4 i3 k3")
+  expect game.position().pushed(cell("i3")).after == game.history[2]
+  expect game.play(:east, cell("i3")) fails Illegal.repeats_position
+  expect not game.legal_pushes().any(push => push.bend == cell("i3"))
+}
+
+test "after twelve pushes each, the higher score wins" {
+  (bends, west, east, verdict) = each(
+    (
+      "s9 r8 n2 h4 i7 p10 k7 l6 l12 q11 j12 l4 p12 o3 n4 o3 q3 n4 m3 k3 i3 l2 s11 n2",
+      131,
+      54,
+      Verdict.won(:west),
+    ),
+    (
+      "h4 r10 l12 j4 i7 g7 m11 o11 n10 l10 k11 f8 j12 h6 n2 i7 p2 h8 g9 h12 g11 r2 i11 e9",
+      62,
+      105,
+      Verdict.won(:east),
+    ),
+    (
+      "l4 n2 l12 h4 i3 f4 k3 k11 h2 j10 j2 l10 q7 i3 j4 k5 m7 l8 j12 k3 m9 j4 i11 m11",
+      96,
+      96,
+      Verdict.drawn,
+    ),
+  )
+  var game = after(bends)
+  expect game.position().score(:west) == west and game.position().score(:east) == east
+  expect game.verdict() == verdict
+  for bend in hex.all_cells { expect game.play(:west, bend) fails Illegal.game_over }
+}
+
+test "the game ends early if no bend can be pushed" {
+  rim = hex.cells("m1 o1 q1 s1 t2 u3 v4 w5 x6 y7 x8 w9 v10 u11 t12 s13 q13 o13 m13")
+  game = Game(Position(river.along(rim) else panic("that isn't a river"), Map()))
+  expect game.verdict() == :won(:west)
+}
