@@ -1,3 +1,5 @@
+import random
+import ./model { Board, Spot }
 import ./river
 
 fn cell(name: Str) -> Cell { hex.cells(name)[0] }
@@ -55,4 +57,40 @@ test "the game ends early if no bend can be pushed" {
   rim = hex.cells("m1 o1 q1 s1 t2 u3 v4 w5 x6 y7 x8 w9 v10 u11 t12 s13 q13 o13 m13")
   game = Game(Position(river.along(rim) else panic("that isn't a river"), Map()))
   expect game.verdict() == :won(:west)
+}
+
+// ## Against the model
+
+fn spot_of(place: Cell) -> Spot { (place.column - 12, place.row - 6) }
+
+fn expect_same(actual: Position, board: Board) {
+  expect actual.river.course.map(place => spot_of(place)) == board.river
+  (west, east) = (board.bank(-1), board.bank(1))
+  for place in hex.all_cells {
+    spot = spot_of(place)
+    expect (actual.bank_of(place) == :west) == west.has(spot)
+    expect (actual.bank_of(place) == :east) == east.has(spot)
+    if actual.terrain_at(place) is some(terrain) {
+      expect terrain.name == (board.marks.get(spot) else "land")
+    }
+  }
+
+  expect actual.score(:west) == board.score(-1) and actual.score(:east) == board.score(1)
+}
+
+test "whole games agree with the model, in what's allowed and in what it does" (seed: u64) {
+  var game = Game(), boards: List<Board> = [model.opening()], rng = random.new(seed)
+  for _ in 0..24 {
+    board = copy boards[boards.size - 1]
+    allowed = board.river.filter(spot => board.pushed(spot) is some(next) and not boards.has(next))
+    pushes = game.legal_pushes()
+    expect pushes.map(push => spot_of(push.bend)) == allowed
+    bend = rng.choice(pushes)?.bend else break
+
+    _ = game.play(game.turn(), bend)
+    boards.push(board.pushed(spot_of(bend)) else panic("the model allowed it"))
+    expect_same(game.position(), boards[boards.size - 1])
+  }
+
+  expect game.verdict() is not none
 }
