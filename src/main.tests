@@ -59,6 +59,101 @@ test "clients that ask at once each get one seat" {
   })
 }
 
+// ## Playing
+
+fn last_line(text: Str) -> Str { text.lines().last() else "" }
+
+// Ann is West, and Bob is East. Returns what each was sent about the last push.
+fn take_turns(bends: Str) -> (Text, Text) {
+  var heard = (Text(), Text())
+  for count, bend in bends.words().list() {
+    if count % 2 == 0 {
+      heard.0 = send("ann", "push {bend}\n")
+      heard.1 = receive("bob")
+    } else {
+      heard.1 = send("bob", "{bend}\n")
+      heard.0 = receive("ann")
+    }
+
+    expect heard.0.contains(" pushes {bend}.\n") and heard.1.contains(" pushes {bend}.\n")
+  }
+
+  heard
+}
+
+test "both players see a whole game, and can then play again" {
+  with_server(() => {
+    start_game("ann", "bob")
+    (ann, bob) = take_turns(
+      "h4 r10 l12 j4 i7 g7 m11 o11 n10 l10 k11 f8 j12 h6 n2 i7 p2 h8 g9 h12 g11 r2 i11 e9"
+    )
+    expect ann == bob and last_line(ann) == "Game over: East wins, 105 to 62."
+    expect send("ann", "push n2\n") == "Refused: you aren't in a game.\n"
+    expect send("bob", "play\n") == waiting
+    expect send("ann", "play\n").contains("You are East.")
+  })
+}
+
+test "a refused push gets its reason, and changes nothing" {
+  with_server(() => {
+    start_game("ann", "bob")
+    _ = take_turns("h4 i3 k3")
+    before = send("bob", "board\n")
+    expect last_line(before).starts_with("Your move, East (push 4 of 24): ")
+    for (client, bend, reason) in [
+      ("ann", "s9", "it isn't your turn"),
+      ("bob", "i3", "that would recreate an earlier position"),
+      ("bob", "a1", "there's no such cell"),
+      ("bob", "y7", "the river doesn't run there"),
+      ("bob", "m1", "the river's ends don't move"),
+      ("bob", "m7", "the river is straight there"),
+    ] {
+      expect send(client, "push {bend}\n") == "Refused: {reason}.\n"
+    }
+
+    expect receive("ann") == "" and send("bob", "board\n") == before
+  })
+}
+
+test "a push reaches only the game that its player is in" {
+  with_server(() => {
+    start_game("ann", "bob")
+    start_game("cy", "di")
+    connect(["eve"])
+    before = send("cy", "board\n")
+    _ = take_turns("s9")
+    expect send("eve", "g5\nresign\nboard\n") == "Refused: you aren't in a game.\n".repeat(3)
+    expect send("cy", "board\n") == before and receive("di") == ""
+  })
+}
+
+test "when both push at once, turns are kept and both see the same game" {
+  with_server(() => {
+    start_game("ann", "bob")
+    heard = simulate(only: [], () => {
+      tasks.map([("ann", "s9\nn2\n"), ("bob", "g5\nl12\n")], ((name, lines)) => {
+        send(name, lines) + receive(name)
+      })
+    })
+
+    pushes = heard.map(text => text.lines().filter(line => line.contains(" pushes ")))
+    expect pushes[0] == pushes[1]
+    expect pushes[0].size + heard.sum(text => text.count("Refused: it isn't your turn.")) == 4
+    for count, line in pushes[0] { expect line.starts_with(["West", "East"][count % 2]) }
+  })
+}
+
+test "when both resign at once, the game ends once" {
+  with_server(() => {
+    start_game("ann", "bob")
+    heard = simulate(only: [], () => tasks.map(["ann", "bob"], name => send(name, "resign\n")))
+    result = heard[0].lines()[0]
+    expect result is "Game over: West resigns, so East wins."
+      | "Game over: East resigns, so West wins."
+    expect heard.sorted() == ["{result}\n", "{result}\nRefused: you aren't in a game.\n"]
+  })
+}
+
 // ## Leaving
 
 test "a client that left while waiting isn't paired" {
@@ -80,7 +175,7 @@ test "however a player leaves, the other is told and can play again" {
       else => expect send("ann", "x".repeat(300)) == "That line is too long. Goodbye.\n"
     }
 
-    expect receive("bob") == "Your opponent has left.\n"
+    expect receive("bob") == "Game over: West has left, so East wins.\n"
     expect send("bob", "play\n") == waiting
   })
 }

@@ -3,8 +3,11 @@ import net
 import shared_state
 import tasks
 import server/listener
+import ./game { Illegal }
 import ./lobby { ClientId, SharedLobby }
-import ./protocol
+import ./protocol { Command }
+import ./refusals { SeatError }
+import ./river { CannotPush }
 
 const max_line_size = 256
 const browsing_timeout = 30m
@@ -32,22 +35,33 @@ pub fn handle_connection(edit connection: listener.Connection) {
     line = read_line_or_output(edit connection, client.id) else continue
     if line.trim().is_empty() { continue }
 
-    if protocol.parse(line) is some(command) {
-      has_sent_command = true
-      shared_state.change(SharedLobby, (state, tx) => state.run(edit tx, client.id, command))
-      if command is :quit { break }
-    } else {
-      shared_state.change(
-        SharedLobby,
-        (state, tx) => state.refuse(edit tx, client.id, "that isn't a command"),
-      )
+    command = protocol.parse(line) catch e {
+      refuse(client.id, refusals.for_line(e))
 
       // A stranger may be speaking some other protocol, but a typo mustn't cost a player the game.
-      if not has_sent_command { break }
+      if has_sent_command { continue } else { break }
     }
+
+    has_sent_command = true
+    run(client.id, command)
+    if command is :quit { break }
   }
 
   send_output(edit connection, client.id)
+}
+
+fn run(id: ClientId, command: Command) {
+  shared_state.change(SharedLobby, (state, tx) => state.run(edit tx, id, command)) catch e {
+    refuse(id, match e {
+      SeatError(error) => refusals.for_seat(error)
+      Illegal(error) => refusals.for_game(error)
+      CannotPush(error) => refusals.for_river(error)
+    })
+  }
+}
+
+fn refuse(id: ClientId, reason: Str) {
+  shared_state.change(SharedLobby, (state, tx) => state.tell(edit tx, id, "Refused: {reason}."))
 }
 
 fn send_output(edit connection: listener.Connection, id: ClientId) {

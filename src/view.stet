@@ -6,8 +6,13 @@ import ./position { Position, Push, Terrain }
 
 // ## The board
 
+// What a player is shown after each push.
+pub fn screen(current: Game, viewer: Bank) -> Text {
+  "\n{board(current)}\n{status(current, viewer)}"
+}
+
 // The board, with its key and the score.
-pub fn board(current: Game) -> Text {
+fn board(current: Game) -> Text {
   (now, pushes) = (current.position(), current.legal_pushes())
   letters = "    " + List.filled_by(hex.columns, column => "{hex.column_letter(column)}").join(" ")
   var lines: List<Text> = [letters]
@@ -100,8 +105,7 @@ fn names(cells: [Cell]) -> Text { cells.map(cell => "{cell}").join(" ") }
 
 // ## What happens next
 
-// The last line that a player is sent after each push.
-pub fn status(current: Game, viewer: Bank) -> Text {
+fn status(current: Game, viewer: Bank) -> Text {
   (west, east) = (current.position().score(:west), current.position().score(:east))
   count = "push {current.pushes_made() + 1} of {game.max_pushes}"
   match current.verdict() {
@@ -113,4 +117,8 @@ pub fn status(current: Game, viewer: Bank) -> Text {
       "Your move, {viewer.title} ({count}): {names(bends)}"
     }
   }
+}
+
+pub fn forfeit(loser: Bank, reason: Str) -> Text {
+  "Game over: {loser.title} {reason}, so {loser.opposite().title} wins."
 }

@@ -1,0 +1,29 @@
+// The words for each way in which a command can be refused.
+import ./game { Illegal }
+import ./protocol { ParseError }
+import ./river { CannotPush }
+
+pub type SeatError = not_playing | already_playing
+
+pub table for_line(error: ParseError) -> Str {
+  :unknown_command => "that isn't a command"
+  :no_such_cell    => "there's no such cell"
+}
+
+pub table for_seat(error: SeatError) -> Str {
+  :not_playing     => "you aren't in a game"
+  :already_playing => "you're already in a game"
+}
+
+pub table for_game(error: Illegal) -> Str {
+  :game_over        => "the game is over"
+  :not_your_turn    => "it isn't your turn"
+  :repeats_position => "that would recreate an earlier position"
+}
+
+pub table for_river(error: CannotPush) -> Str {
+  :not_river => "the river doesn't run there"
+  :fixed_end => "the river's ends don't move"
+  :straight  => "the river is straight there"
+  :off_board => "that would push the river off the board"
+}
