@@ -116,6 +116,8 @@ fn Lobby.run_in_game(edit self, edit tx: Tx, id: ClientId, command: GameCommand)
   :playing(seat) = @clients.at(id).activity else fail SeatError.not_playing
   match command {
     :push(bend) => @push(edit tx, seat, bend)
+    :preview(bend) => @tell(edit tx, id, view.preview(@matches.at(seat.match_id).game, bend))
+    :moves => @tell(edit tx, id, view.moves(@matches.at(seat.match_id).game))
     :board => @show_board(edit tx, seat.match_id, seat.bank)
     :resign => @forfeit(edit tx, seat, "resigns")
   }

@@ -115,6 +115,23 @@ test "a refused push gets its reason, and changes nothing" {
   })
 }
 
+test "either player can look ahead, and the other isn't told" {
+  with_server(() => {
+    start_game("ann", "bob")
+    before = send("ann", "board\n")
+    for (player, other) in [("ann", "bob"), ("bob", "ann")] {
+      preview = send(player, "try s9\n")
+      expect preview.starts_with("Suppose that s9 is pushed.\nIt erodes t8 u9 t10.\n")
+      expect preview.contains("\nWest has 57 points: ")
+      expect send(player, "try m7\n") == "Refused: the river is straight there.\n"
+      expect send(player, "moves\n").lines().size == 11
+      expect receive(other) == ""
+    }
+
+    expect send("ann", "board\n") == before
+  })
+}
+
 test "a push reaches only the game that its player is in" {
   with_server(() => {
     start_game("ann", "bob")

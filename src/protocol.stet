@@ -6,7 +6,7 @@ pub type Command =
   | in_game(GameCommand)
   | quit
 
-pub type GameCommand = push(Cell) | board | resign
+pub type GameCommand = push(Cell) | preview(Cell) | moves | board | resign
 
 pub type ParseError = unknown_command | no_such_cell
 
@@ -17,6 +17,8 @@ pub fn parse(line: [u8]) -> Command {
     ["play"] => :play("")
     ["play", password] => :play(password)
     ["push", name] => :in_game(:push(parse_cell(name)))
+    ["try", name] => :in_game(:preview(parse_cell(name)))
+    ["moves"] => :in_game(:moves)
     ["board"] => :in_game(:board)
     ["resign"] => :in_game(:resign)
     ["quit"] => :quit

@@ -8,12 +8,11 @@ import ./position { Position, Push, Terrain }
 
 // What a player is shown after each push.
 pub fn screen(current: Game, viewer: Bank) -> Text {
-  "\n{board(current)}\n{status(current, viewer)}"
+  "\n{board(current.position(), current.legal_pushes())}\n{status(current, viewer)}"
 }
 
-// The board, with its key and the score.
-fn board(current: Game) -> Text {
-  (now, pushes) = (current.position(), current.legal_pushes())
+// The board, with its key and the score. Each of `pushes` gets an arrow.
+fn board(now: Position, pushes: [Push]) -> Text {
   letters = "    " + List.filled_by(hex.columns, column => "{hex.column_letter(column)}").join(" ")
   var lines: List<Text> = [letters]
   for row in 0..hex.rows {
@@ -73,7 +72,7 @@ fn score_line(now: Position, bank: Bank) -> Text {
 
 // ## What a push does
 
-// Each effect is a phrase that can follow "It".
+// Each effect is a phrase that can follow "It" or a bend's name.
 fn effects(before: Position, push: Push) -> List<Text> {
   var phrases: List<Text> = ["erodes {names(push.eroded)}"]
   lost = push.eroded.filter(cell => before.terrain_at(cell) == :farm)
@@ -92,9 +91,39 @@ fn effects(before: Position, push: Push) -> List<Text> {
   phrases
 }
 
+fn sentences(before: Position, push: Push) -> Text {
+  effects(before, push).map(phrase => "It {phrase}.").join("\n")
+}
+
 pub fn news(player: Bank, before: Position, push: Push) -> Text {
-  sentences = effects(before, push).map(phrase => "\nIt {phrase}.")
-  "{player.title} pushes {push.bend}.{sentences.join("")}"
+  "{player.title} pushes {push.bend}.\n{sentences(before, push)}"
+}
+
+// Fails if the game would refuse the push, on either player's turn.
+pub fn preview(current: Game, bend: Cell) -> Text {
+  push = current.preview(bend)
+  [
+    "Suppose that {bend} is pushed.",
+    sentences(current.position(), push),
+    "",
+    board(push.after, []),
+    "That was only a preview.",
+  ].join("\n")
+}
+
+// A line for each legal push, with the points that each bank would gain or lose.
+pub fn moves(current: Game) -> Text {
+  before = current.position()
+  lines = current.legal_pushes().map(push => {
+    gains = Bank.all.map(bank => signed(push.after.score(bank) - before.score(bank)).pad_start(4))
+    "{"{push.bend}".pad_end(4)} {gains.join(" ")}  {effects(before, push).join(", ")}"
+  })
+
+  "Bend West East\n{lines.join("\n")}"
+}
+
+fn signed(number: Int) -> Text {
+  if number > 0 { "+{number}" } else { "{number}" }
 }
 
 fn farms_at(cells: [Cell]) -> Text {

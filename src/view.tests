@@ -18,6 +18,16 @@ test "a push's news has all that it did" {
     .contains("\nIt washes away the farm at k3.")
 }
 
+test "the list of moves has each one's points and effects" {
+  lines = moves(after("l4")).lines().map(line => copy line)
+  expect lines[0] == "Bend West East"
+  expect lines.has("s9     +2   -3  erodes t8 u9 t10")  // The silt at l4 becomes a farm too.
+  expect lines.has(
+    "m5    +33   -7  erodes o5 n6 l6, leaves West an oxbow lake of 9 cells, hands West the farms at i5 j6"
+  )
+  expect lines.size == 1 + after("l4").legal_pushes().size
+}
+
 test "only the player whose turn it is gets the list of bends" {
   expect status(Game(), :west) == "Your move, West (push 1 of 24): n2 l4 h4 g5 i7 q7 s9 r10 n10 l12"
   expect status(Game(), :east) == "West to move (push 1 of 24)."
@@ -31,7 +41,8 @@ test "the result gives the winner's score first" {
 }
 
 test "the board shows each kind of cell under its letter" {
-  expect board(after("l4 m5 s9")) == """
+  current = after("l4 m5 s9")
+  expect board(current.position(), current.legal_pushes()) == """
         a b c d e f g h i j k l m n o p q r s t u v w x y
      1              .   .   .  ~~~  +   +   +               1   source at m1
      2            .   .   .   .  ~~>  +   +   +             2
