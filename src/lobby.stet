@@ -5,6 +5,7 @@ import tasks
 import ./banks { Bank }
 import ./game { Game }
 import ./hex { Cell }
+import ./manual
 import ./protocol { Command, GameCommand }
 import ./refusals { SeatError }
 import ./view
@@ -64,7 +65,7 @@ pub fn Lobby.arrive(edit self, edit tx: Tx) -> ClientId {
   @arrivals += 1
   id = ClientId(@arrivals)
   @clients.put(id, Client {})
-  @tell(edit tx, id, "Welcome to Oxbow. Type play.")
+  @tell(edit tx, id, manual.welcome)
   id
 }
 
@@ -90,6 +91,8 @@ pub fn Lobby.run(edit self, edit tx: Tx, id: ClientId, command: Command) {
   match command {
     :play(password) => @find_opponent(edit tx, id, password)
     :in_game(game_command) => @run_in_game(edit tx, id, game_command)
+    :rules => @tell(edit tx, id, manual.rules)
+    :help => @tell(edit tx, id, manual.help)
     :quit => @tell(edit tx, id, "Goodbye.")
   }
 }
@@ -131,7 +134,11 @@ fn Lobby.start_match(edit self, edit tx: Tx, west: ClientId, east: ClientId) {
   @matches.put(id, Match { game: Game(), west, east })
   for bank in Bank.all {
     @clients.at_to_edit(@player(id, bank)).activity = :playing(Seat { match_id: id, bank })
-    @tell(edit tx, @player(id, bank), "The game begins. You are {bank.title}.")
+    @tell(
+      edit tx,
+      @player(id, bank),
+      "The game begins. You are {bank.title}.\n{manual.how_to_push}",
+    )
     @show_board(edit tx, id, bank)
   }
 }

@@ -26,6 +26,17 @@ fn start_game(west: Str, east: Str) {
   expect receive(west).starts_with("The game begins. You are West.\n")
 }
 
+test "a newcomer can read the rules, and everything in the help is a command" {
+  with_server(() => {
+    connect(["ann"])
+    expect send("ann", "rules\n").ends_with("land scores 1, silt 1, a farm 2 and a lake 3.\n")
+    for line in send("ann", "help\n").lines() {
+      reply = send("ann", "{line[..12].replace("CELL", "g5")}\n")
+      expect reply != "" and not reply.contains("isn't a command")
+    }
+  })
+}
+
 // ## Finding a game
 
 test "the first two clients to ask play each other, and a third waits" {

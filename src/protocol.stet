@@ -4,6 +4,8 @@ import ./hex { Cell }
 pub type Command =
   | play(password: Text)  // The password is empty for a game with anyone.
   | in_game(GameCommand)
+  | rules
+  | help
   | quit
 
 pub type GameCommand = push(Cell) | preview(Cell) | moves | board | resign
@@ -21,6 +23,8 @@ pub fn parse(line: [u8]) -> Command {
     ["moves"] => :in_game(:moves)
     ["board"] => :in_game(:board)
     ["resign"] => :in_game(:resign)
+    ["rules"] => :rules
+    ["help"] => :help
     ["quit"] => :quit
     [word] if hex.parse_cell(word) is some(cell) => :in_game(:push(cell))
     else => fail ParseError.unknown_command

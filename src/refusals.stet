@@ -6,7 +6,7 @@ import ./river { CannotPush }
 pub type SeatError = not_playing | already_playing
 
 pub table for_line(error: ParseError) -> Str {
-  :unknown_command => "that isn't a command"
+  :unknown_command => "that isn't a command (help lists them)"
   :no_such_cell    => "there's no such cell"
 }
 

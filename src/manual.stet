@@ -1,0 +1,45 @@
+// What the server says about itself, so that a player needs nothing but a connection.
+import ./game
+import ./position { Terrain }
+
+pub const welcome: Str = "Welcome to Oxbow. Type play to find a game, or rules, or help."
+
+pub const how_to_push: Str =
+  "On your turn, type the name of a bend to push it. Type moves to compare them."
+
+pub const help: Str = """
+  play        Play the next person who asks.
+  play WORD   Play the next person who gives the same word.
+  push CELL   Push a bend, as in push g5, or just g5.
+  try CELL    See what a push would do, without making it.
+  moves       List every legal push, and what it would score.
+  board       Show the board again.
+  resign      Give up the game.
+  rules       Explain the game.
+  help        Show this list.
+  quit        Leave. If you're in a game, you lose it.
+  """
+
+pub const rules: Text = """
+  A river runs from its source at the top of the board to the sea at the bottom.
+  West owns all that's on one side of it, and East all that's on the other.
+
+  West goes first. On your turn, push any bend outward, toward either bank. The
+  river erodes the three cells around the outside of the bend, and washes away
+  whatever was there. The cell that it leaves is silt, which becomes a farm if
+  the next push leaves it dry.
+
+       .   .  ~~~  +            .  ~~~ ~~~  +
+         .  <~~  +     becomes   ~~~  e   +
+       .   .  ~~~  +            .  ~~~ ~~~  +
+
+  When the river touches itself, it takes the shortcut. A loop of three cells or
+  more becomes an oxbow lake, and a shorter one silts up. The lake, and the land
+  and farms inside it, go to the bank that the loop was bulging into. So a bend
+  that eats into your land is also your chance of a lake.
+
+  You can't push the river off the board, or recreate an earlier position.
+
+  The game ends after {game.max_pushes} pushes, or when no bend can be pushed. The higher score
+  wins. Each cell of land scores {Terrain.land.points}, silt {Terrain.silt.points}, a farm {Terrain.farm.points} and a lake {Terrain.lake.points}.
+  """
