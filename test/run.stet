@@ -8,6 +8,9 @@ import unix
 
 const games = 200
 
+// A whole game, which East wins.
+const bends = "h4 r10 l12 j4 i7 g7 m11 o11 n10 l10 k11 f8 j12 h6 n2 i7 p2 h8 g9 h12 g11 r2 i11 e9"
+
 // Reads until `ending` has arrived, and returns all that was read.
 fn read_through(client: net.Conn, ending: Str) -> Text {
   var heard = Text()
@@ -26,21 +29,62 @@ fn main() {
     else panic("the server didn't start")
   if Exec.stream(server, :output)?.next() is none { panic("the server didn't start") }
 
+  // This client asks for megabytes, in the longest lines allowed and the shortest, and reads none.
+  deaf = net.connect("127.0.0.1", port)
+  deaf.add(("rules".pad_end(256) + "\n" + "rules\n".repeat(10_000)).bytes)
+
   var wests = List<net.Conn>(), easts = List<net.Conn>()
-  for game in 0..games {
+  for _ in 0..games {
     wests.push(net.connect("127.0.0.1", port))
-    wests[game].add("play {game}\n".bytes)
-    _ = read_through(wests[game], "Waiting for an opponent.")
     easts.push(net.connect("127.0.0.1", port))
-    easts[game].add("play {game}\n".bytes)
   }
 
-  for west in wests { _ = read_through(west, "You are West.") }
-  for east in easts { _ = read_through(east, "You are East.") }
+  start_games(wests, easts)
+  play_games(wests, easts)
+  _ = read_through(deaf, "West goes first.")
+
+  // The shutdown comes in the middle of a second round, and mustn't hand anyone a win.
+  start_games(wests, easts)
 
   // On Windows, :term is a kill.
   stopped = exec.stop(server, :term, 10s)
   if stopped is not :exited(0) and Process.system() is not :windows {
     panic("the server didn't stop cleanly")
+  }
+
+  for west in wests { expect_no_result(west) }
+  for east in easts { expect_no_result(east) }
+}
+
+fn start_games(wests: [net.Conn], easts: [net.Conn]) {
+  for game in 0..games {
+    wests[game].add("play {game}\n".bytes)
+    _ = read_through(wests[game], "Waiting for an opponent.\n")
+    easts[game].add("play {game}\n".bytes)
+  }
+
+  for west in wests { _ = read_through(west, "Your move, West (push 1 of 24)") }
+  for east in easts { _ = read_through(east, "West to move (push 1 of 24).\n") }
+}
+
+// Every game makes its first push, then every game its second, and so on.
+fn play_games(wests: [net.Conn], easts: [net.Conn]) {
+  for made, bend in bends.words().list() {
+    for mover in if made % 2 == 0 { wests } else { easts } { mover.add("push {bend}\n".bytes) }
+
+    status = if made == 23 {
+      "Game over: East wins, 105 to 62.\n"
+    } else {
+      "(push {made + 2} of 24)"
+    }
+
+    for west in wests { _ = read_through(west, status) }
+    for east in easts { _ = read_through(east, status) }
+  }
+}
+
+fn expect_no_result(client: net.Conn) {
+  if read_through(client, "The server is shutting down.").contains("Game over") {
+    panic("the shutdown counted as a forfeit")
   }
 }
