@@ -17,6 +17,7 @@ pub const options: listener.Options = listener.Options {
   read_timeout: 5m,
   shutdown_timeout: 4s,
   files_per_connection: 0,
+  memory_per_connection: 128 << 10,  // Most of this is its half of a game's history.
   limits: tasks.Limits { cpu: :per_slice(10s), memory: 4 << 20 },
 }
 
