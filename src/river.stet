@@ -95,6 +95,13 @@ pub fn River.pushed(self, bend: Cell) -> Shift {
     every cell in result.river.course { @covers(cell) or result.eroded.has(cell) }
   }
 
+  // No stretch that it leaves out is still river.
+  claim if succeeds {
+    every stretch in result.bypassed {
+      every cell in stretch { not result.river.covers(cell) }
+    }
+  }
+
   at = @course.find(bend) else fail CannotPush.not_river
   if at == 0 or at == @course.size - 1 { fail CannotPush.fixed_end }
 
@@ -120,6 +127,9 @@ fn detour(course: [Cell], at: Int, arc: [Cell; 3]) -> List<Cell> {
 fn take_shortcuts(path: [Cell]) -> (River, List<List<Cell>>) {
   proved require runs_to_sea(path) and never_revisits(path)
   claim every cell in result.0.course { path.has(cell) }
+  claim every stretch in result.1 {
+    every cell in stretch { not result.0.covers(cell) }
+  }
 
   var course: List<Cell> = [source], bypassed = List<List<Cell>>(), at = 0
   while at < path.size - 1 {
@@ -127,7 +137,11 @@ fn take_shortcuts(path: [Cell]) -> (River, List<List<Cell>>) {
     invariant course.size >= 1 and course[0] == source and course[course.size - 1] == path[at]
     invariant every i in 1..course.size { course[i - 1].touches(course[i]) }
     invariant never_revisits(course) and never_touches(course)
-    invariant every cell in course { path.has(cell) }
+    invariant every cell in course { path[..at + 1].has(cell) }
+
+    invariant every stretch in bypassed {
+      every cell in stretch { not course.has(cell) and path[..at].has(cell) }
+    }
 
     // Nothing downstream can meet the course again, except by carrying on from its end.
     invariant every i in 0..course.size - 1 {
