@@ -18,3 +18,12 @@ SPEC.md is a brief, so most of the game's detail was decided here. README.md has
 5. Each piece of land, farm and lake scores once, for the bank that it's on now.
 6. Nobody pushes out of turn, in someone else's game or after the end, and a refused push changes nothing.
 7. Nobody is left in a game whose other player has gone.
+
+## Other rules that a player would notice
+- Case, extra spaces and blank lines don't matter.
+- A line that isn't a command closes the connection if no command has come before it. After that, it's only refused.
+- A line of more than 256 bytes closes the connection, as does one that's left unfinished for five minutes.
+- There's no game clock. A client that's playing or waiting can be silent for any length of time. Any other is dropped 30 minutes after its last line, which may be as soon as its game ends.
+- `play` while waiting replaces the earlier request. After a game, both players can type `play` again.
+- `try` and `moves` work on either player's turn, and the opponent isn't told.
+- At a shutdown, clients are told so, and unfinished games have no result.
