@@ -107,9 +107,5 @@ proof fn each_cell_scores_once(position: Position, cells: [Cell]) {
       + cells.sum(cell => position.points_for(:east, cell))
     == cells.sum(cell => position.points_at(cell))
 
-  if cells.last() is some(last) {
-    prove position.points_for(:west, last) + position.points_for(:east, last)
-      == position.points_at(last)
-    each_cell_scores_once(position, cells[..cells.size - 1])
-  }
+  if not cells.is_empty() { each_cell_scores_once(position, cells[..cells.size - 1]) }
 }
