@@ -63,16 +63,20 @@ test "the game ends early if no bend can be pushed" {
 
 fn spot_of(place: Cell) -> Spot { (place.column - 12, place.row - 6) }
 
-fn expect_same(actual: Position, board: Board) {
+fn expect_same_ground(actual: Position, board: Board) {
   expect actual.river.course.map(place => spot_of(place)) == board.river
+  for place in hex.all_cells {
+    if actual.terrain_at(place) is some(terrain) {
+      expect terrain.name == (board.marks.get(spot_of(place)) else "land")
+    }
+  }
+}
+
+fn expect_same_banks(actual: Position, board: Board) {
   (west, east) = (board.bank(-1), board.bank(1))
   for place in hex.all_cells {
-    spot = spot_of(place)
-    expect (actual.bank_of(place) == :west) == west.has(spot)
-    expect (actual.bank_of(place) == :east) == east.has(spot)
-    if actual.terrain_at(place) is some(terrain) {
-      expect terrain.name == (board.marks.get(spot) else "land")
-    }
+    expect (actual.bank_of(place) == :west) == west.has(spot_of(place))
+    expect (actual.bank_of(place) == :east) == east.has(spot_of(place))
   }
 
   expect actual.score(:west) == board.score(-1) and actual.score(:east) == board.score(1)
@@ -85,11 +89,15 @@ test "whole games agree with the model, in what's allowed and in what it does" (
     allowed = board.river.filter(spot => board.pushed(spot) is some(next) and not boards.has(next))
     pushes = game.legal_pushes()
     expect pushes.map(push => spot_of(push.bend)) == allowed
-    bend = rng.choice(pushes)?.bend else break
+    for push in pushes {
+      expected = board.pushed(spot_of(push.bend)) else panic("the model allowed it")
+      expect_same_ground(push.after, expected)
+    }
 
+    bend = rng.choice(pushes)?.bend else break
     _ = game.play(game.turn(), bend)
     boards.push(board.pushed(spot_of(bend)) else panic("the model allowed it"))
-    expect_same(game.position(), boards[boards.size - 1])
+    expect_same_banks(game.position(), boards[boards.size - 1])
   }
 
   expect game.verdict() is not none
