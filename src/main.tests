@@ -242,3 +242,25 @@ test "a shutdown tells the players, and doesn't wait for them" {
     for player in ["ann", "bob"] { expect receive(player) == "The server is shutting down.\n" }
   })
 }
+
+test "a shutdown gives nobody a win, even a player who is busy at the time" {
+  with_server(() => {
+    start_game("ann", "bob")
+    (heard, _) = simulate(
+      only: [],
+      () => tasks.all(() => send("bob", "moves\n".repeat(3)), () => send_sigterm()),
+    )
+    expect not (heard + receive("bob") + receive("ann")).contains("Game over")
+  })
+}
+
+test "a player who leaves a line unfinished for five minutes is dropped" {
+  with_server(() => {
+    start_game("ann", "bob")
+    expect send("ann", "pu") == ""
+    wait(4m)
+    expect receive("bob") == ""
+    wait(2m)
+    expect receive("bob") == "Game over: West has left, so East wins.\n"
+  })
+}
