@@ -59,6 +59,7 @@ A command that isn't allowed gets one line that begins with `Refused:`. Leaving 
 
 ## What's only tested
 - Which pushes are allowed, where silt, farms and lakes appear, and each bank's own score. Random games are compared with a separate, plain version of the rules.
+- The board's shape and which cells touch, which the proofs build on.
 - Who wins, and all the text that players see.
 - Pairing, forfeits, and that a client can act only from its own seat. Those tests run the server on a simulated network, with clients that act at once.
 - The built server plays 200 games at once, beside a client that never reads, and then shuts down cleanly.
