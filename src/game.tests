@@ -67,7 +67,7 @@ fn expect_same_ground(actual: Position, board: Board) {
   expect actual.river.course.map(place => spot_of(place)) == board.river
   for place in hex.all_cells {
     if actual.terrain_at(place) is some(terrain) {
-      expect terrain.name == (board.marks.get(spot_of(place)) else "land")
+      expect terrain.name == board.ground(spot_of(place))
     }
   }
 }
@@ -85,18 +85,14 @@ fn expect_same_banks(actual: Position, board: Board) {
 test "whole games agree with the model, in what's allowed and in what it does" (seed: u64) {
   var game = Game(), boards: List<Board> = [model.opening()], rng = random.new(seed)
   for _ in 0..24 {
-    board = copy boards[boards.size - 1]
-    allowed = board.river.filter(spot => board.pushed(spot) is some(next) and not boards.has(next))
-    pushes = game.legal_pushes()
-    expect pushes.map(push => spot_of(push.bend)) == allowed
-    for push in pushes {
-      expected = board.pushed(spot_of(push.bend)) else panic("the model allowed it")
-      expect_same_ground(push.after, expected)
-    }
+    (pushes, allowed) = (game.legal_pushes(), model.allowed(boards))
+    expect pushes.map(push => spot_of(push.bend)) == allowed.map(((bend, _)) => bend)
+    for at, push in pushes { expect_same_ground(push.after, allowed[at].1.board) }
+    if pushes.is_empty() { break }
 
-    bend = rng.choice(pushes)?.bend else break
-    _ = game.play(game.turn(), bend)
-    boards.push(board.pushed(spot_of(bend)) else panic("the model allowed it"))
+    chosen = rng.below(pushes.size)
+    _ = game.play(game.turn(), pushes[chosen].bend)
+    boards.push(allowed[chosen].1.board)
     expect_same_banks(game.position(), boards[boards.size - 1])
   }
 

@@ -1,4 +1,4 @@
-// A slow, plain version of the rules, written from README.md, for game.tests to compare with. It
+// A slow, plain version of the rules, written from README.md, for other tests to compare with. It
 // shares no code with the game, and goes about each job another way: it turns around a bend's
 // neighbors, cuts off one loop at a time, and floods each bank from the rim.
 
@@ -7,6 +7,11 @@ pub type Spot = (Int, Int)
 
 // `marks` has "silt", "farm" and "lake".
 pub data Board { river: List<Spot>, marks: Map<Spot, Text> }
+
+// What a push did, and the board that it left.
+pub data Outcome { eroded: List<Spot>, lakes: List<List<Spot>>, board: Board }
+
+pub fn name_of(at: Spot) -> Text { "{Char(u8(Int('m') + at.0))}{at.1 + 7}" }
 
 fn spot(name: Str) -> Spot {
   (Int(name[0]) - Int('m'), (name[1..].to_int() else panic("bad name")) - 7)
@@ -29,7 +34,7 @@ fn around(at: Spot) -> List<Spot> {
 }
 
 // Returns none if that isn't a bend with room outside it.
-pub fn Board.pushed(self, bend: Spot) -> Board? {
+pub fn Board.pushed(self, bend: Spot) -> Outcome? {
   at = try @river.find(bend)
   if at == 0 or at == @river.size - 1 { return none }
 
@@ -52,7 +57,9 @@ pub fn Board.pushed(self, bend: Spot) -> Board? {
   }
 
   board.marks[bend] = "silt"
+  var lakes = List<List<Spot>>()
   while board.first_touch() is some((from, to)) {
+    if to - from > 3 { lakes.push(copy board.river[from + 1..to]) }
     for each in copy board.river[from + 1..to] {
       board.marks[each] = if to - from > 3 { "lake" } else { "silt" }
     }
@@ -60,7 +67,17 @@ pub fn Board.pushed(self, bend: Spot) -> Board? {
     board.river.remove_range(from + 1, to)
   }
 
-  board
+  Outcome { eroded: outside, lakes, board }
+}
+
+// `boards` is a game so far. Returns the pushes that may come next, from upstream to downstream.
+pub fn allowed(boards: [Board]) -> List<(Spot, Outcome)> {
+  if boards.size > 24 { return [] }
+  now = boards[boards.size - 1]
+  now.river.filter_map(bend => {
+    outcome = try now.pushed(bend)
+    if boards.has(outcome.board) { none } else { (bend, outcome) }
+  })
 }
 
 fn Board.first_touch(self) -> (Int, Int)? {
@@ -73,6 +90,8 @@ fn Board.first_touch(self) -> (Int, Int)? {
 
   none
 }
+
+pub fn Board.ground(self, at: Spot) -> Str { @marks.get(at) else "land" }
 
 // All that can be reached on foot from one half of the rim: -1 for the west, and 1 for the east.
 pub fn Board.bank(self, side: Int) -> Set<Spot> {
@@ -87,7 +106,7 @@ pub fn Board.bank(self, side: Int) -> Set<Spot> {
 }
 
 pub fn Board.score(self, side: Int) -> Int {
-  @bank(side).keys().sum(at => match @marks.get(at) else "land" {
+  @bank(side).keys().sum(at => match @ground(at) {
     "farm" => 2
     "lake" => 3
     else => 1

@@ -1,3 +1,6 @@
+import random
+import ./model { Board, Outcome, Spot }
+
 fn after(bends: Str) -> Game {
   var current = Game()
   for bend in hex.cells(bends) { _ = current.play(current.turn(), bend) }
@@ -16,6 +19,28 @@ test "a push's news has all that it did" {
   other = after("n2")
   expect news(:east, other.position(), other.preview(hex.cells("m3")[0]))
     .contains("\nIt washes away the farm at k3.")
+}
+
+// This is the same loop as above, with the board turned around.
+test "the news names East when the lake and the farms are East's" {
+  before = after("n10")
+  expect news(:east, before.position(), before.preview(hex.cells("m9")[0])) == """
+    East pushes m9.
+    It erodes n8 l8 k9.
+    It leaves East an oxbow lake of 9 cells.
+    It hands East the farms at p8 q9.
+    """
+}
+
+test "a push that makes two lakes announces both" {
+  before = after("l4 i7")
+  expect news(:west, before.position(), before.preview(hex.cells("h6")[0])) == """
+    West pushes h6.
+    It erodes i5 j6 i7.
+    It washes away the farms at i5 j6.
+    It leaves West an oxbow lake of 4 cells.
+    It leaves West an oxbow lake of 4 cells.
+    """
 }
 
 test "the list of moves has each one's points and effects" {
@@ -61,4 +86,122 @@ test "the board shows each kind of cell under its letter" {
     West has 92 points: land 50, silt 1, farm 7, lake 9.
     East has 43 points: land 41, silt 0, farm 1, lake 0.
     """
+}
+
+// ## Against the model
+
+const sides: List<(Text, Int)> = [("West", -1), ("East", 1)]
+
+fn list_of(spots: [Spot]) -> Text { spots.map(spot => model.name_of(spot)).join(" ") }
+
+fn the_farms(spots: [Spot]) -> Text {
+  if spots.size > 1 { "the farms at {list_of(spots)}" } else { "the farm at {list_of(spots)}" }
+}
+
+// All that players should be told of a push.
+fn true_effects(before: Board, outcome: Outcome) -> List<Text> {
+  var phrases: List<Text> = ["erodes {list_of(outcome.eroded)}"]
+  drowned = outcome.eroded.filter(spot => before.ground(spot) == "farm")
+  if not drowned.is_empty() { phrases.push("washes away {the_farms(drowned)}") }
+
+  for lake in outcome.lakes {
+    (owner, _) = sides.first_where(((_, side)) => outcome.board.bank(side).has_all(Set.of(lake)))
+      else panic("a lake is all on one bank")
+    phrases.push("leaves {owner} an oxbow lake of {lake.size} cells")
+  }
+
+  for (owner, side) in sides {
+    taken = outcome.board.bank(side).intersection(before.bank(-side)).keys()
+    farms = taken.filter(spot => outcome.board.ground(spot) == "farm").sorted_by(((x, y)) => (y, x))
+    if not farms.is_empty() { phrases.push("hands {owner} {the_farms(farms)}") }
+  }
+
+  phrases
+}
+
+fn true_sentences(before: Board, outcome: Outcome) -> Text {
+  true_effects(before, outcome).map(phrase => "It {phrase}.\n").join("")
+}
+
+fn expect_true_moves(text: Str, before: Board, allowed: [(Spot, Outcome)]) {
+  lines = text.lines()[1..]
+  expect lines.size == allowed.size
+  for at, (bend, outcome) in allowed {
+    words = lines[at].words().list()
+    expect words[0] == model.name_of(bend)
+    expect words[1].to_int() == outcome.board.score(-1) - before.score(-1)
+    expect words[2].to_int() == outcome.board.score(1) - before.score(1)
+    expect words[3..].join(" ") == true_effects(before, outcome).join(", ")
+  }
+}
+
+// Reads each cell off the drawing as a player would, by its row and its column's letter.
+fn expect_true_board(text: Str, truth: Board, allowed: [(Spot, Outcome)]) {
+  lines = text.lines()
+  top = lines.find_where(line => line.starts_with("    a b c")) else panic("there's no board")
+  for spot in truth.river {
+    arrow = match allowed.first_where(((bend, _)) => bend == spot) {
+      some((_, outcome)) if outcome.eroded[1].0 < spot.0 => "<~~"
+      some(_) => "~~>"
+      none => "~~~"
+    }
+
+    expect drawn_at(lines[top..], spot) == arrow
+  }
+
+  grounds = ["land", "silt", "farm", "lake"]
+  symbols = [[" . ", " w ", " W ", "(w)"], [" + ", " e ", " E ", "(e)"]]
+  for which, (owner, side) in sides {
+    spots = truth.bank(side).keys()
+    for spot in spots {
+      kind = grounds.find(truth.ground(spot)) else panic("there's no such ground")
+      expect drawn_at(lines[top..], spot) == symbols[which][kind]
+    }
+
+    counts = grounds.map(ground => "{ground} {spots.count(spot => truth.ground(spot) == ground)}")
+    expect lines.has("{owner} has {truth.score(side)} points: {counts.join(", ")}.")
+  }
+}
+
+fn drawn_at(lines: [Str], spot: Spot) -> Str {
+  middle = lines[0].find(model.name_of(spot)[0]) else panic("there's no such column")
+  lines[spot.1 + 7][middle - 1..middle + 2]
+}
+
+fn true_result(last: Board) -> Text {
+  (west, east) = (last.score(-1), last.score(1))
+  if west > east { return "Game over: West wins, {west} to {east}." }
+  if east > west { return "Game over: East wins, {east} to {west}." }
+  "Game over: a draw, {west} to {east}."
+}
+
+test "all that players are told in a game is true of the model" (seed: u64) {
+  set_time_limit(120s)
+  var current = Game(), boards: List<Board> = [model.opening()], rng = random.new(seed)
+  loop {
+    (before, allowed) = (copy boards[boards.size - 1], model.allowed(boards))
+    (mover, _) = sides[(boards.size - 1) % 2]
+    shown = screen(current, current.turn())
+    expect_true_board(shown, before, allowed)
+    (bend, outcome) = rng.choice(allowed) else {
+      expect shown.ends_with("\n{true_result(before)}")
+      break
+    }
+
+    bends = list_of(allowed.map(((spot, _)) => spot))
+    expect shown.ends_with("\nYour move, {mover} (push {boards.size} of 24): {bends}")
+    expect status(current, current.turn().opposite())
+      == "{mover} to move (push {boards.size} of 24)."
+    expect_true_moves(moves(current), before, allowed)
+
+    (name, told) = (model.name_of(bend), true_sentences(before, outcome))
+    supposed = preview(current, hex.cells(name)[0])
+    expect supposed.starts_with("Suppose that {name} is pushed.\n{told}\n")
+    expect_true_board(supposed, outcome.board, [])
+
+    (player, earlier) = (current.turn(), copy current.position())
+    push = current.play(player, hex.cells(name)[0])
+    expect news(player, earlier, push) + "\n" == "{mover} pushes {name}.\n{told}"
+    boards.push(outcome.board)
+  }
 }
