@@ -5,6 +5,7 @@ import server/scenarios { checkpoint, close, send_sigterm, wait, write_bytes }
 with scenarios
 
 const waiting = "Waiting for an opponent.\n"
+const dropped = "You've been silent for too long. Goodbye.\n"
 
 fn with_server(scenario: fn()) {
   scenarios.run(main, settings: ["--listen", "127.0.0.1:8090"], scenario)
@@ -105,6 +106,25 @@ test "both players see a whole game, and can then play again" {
   })
 }
 
+test "both players are told the same news, and a preview foretells it" {
+  with_server(() => {
+    start_game("ann", "bob")
+    _ = take_turns("l4")
+    effects = """
+      It erodes o5 n6 l6.
+      It leaves West an oxbow lake of 9 cells.
+      It hands West the farms at i5 j6.
+      """
+    expect send("ann", "try m5\n").starts_with("Suppose that m5 is pushed.\n{effects}\n\n")
+
+    bob = send("bob", "m5\n")
+    ann = receive("ann")
+    for heard in [ann, bob] { expect heard.starts_with("East pushes m5.\n{effects}\n\n") }
+    expect last_line(ann).starts_with("Your move, West (push 3 of 24): ")
+    expect last_line(bob) == "West to move (push 3 of 24)."
+  })
+}
+
 test "a refused push gets its reason, and changes nothing" {
   with_server(() => {
     start_game("ann", "bob")
@@ -123,6 +143,14 @@ test "a refused push gets its reason, and changes nothing" {
     }
 
     expect receive("ann") == "" and send("bob", "board\n") == before
+  })
+}
+
+test "a push off the board is refused" {
+  with_server(() => {
+    start_game("ann", "bob")
+    _ = take_turns("n2")
+    expect send("bob", "o1\n") == "Refused: that would push the river off the board.\n"
   })
 }
 
@@ -228,7 +256,50 @@ test "only a client without a seat is dropped for silence" {
     expect send("cy", "play\n") == waiting
     wait(2h, jumps: 10)
     for seated in ["ann", "bob", "cy"] { expect receive(seated) == "" }
-    expect receive("di") == "You've been silent for too long. Goodbye.\n"
+    expect receive("di") == dropped
+  })
+}
+
+test "a client without a seat is dropped 30 minutes after its last line" {
+  with_server(() => {
+    connect(["ann"])
+    if each(none, some("help\n"), some("\n")) is some(line) {
+      wait(20m, jumps: 4)
+      _ = send("ann", line)
+    }
+
+    wait(29m + 50s, jumps: 10)
+    expect receive("ann") == ""
+    wait(15s)
+    expect receive("ann") == dropped
+  })
+}
+
+test "a silent player's 30 minutes run from their last line, and not from the end of the game" {
+  with_server(() => {
+    start_game("ann", "bob")
+    start_game("cy", "di")
+    result = "Game over: East resigns, so West wins.\n"
+    wait(20m, jumps: 4)
+    expect send("bob", "resign\n") == result and receive("ann") == result
+    wait(9m + 40s, jumps: 4)
+    expect receive("ann") == ""
+    wait(30s)
+    expect receive("ann") == dropped and receive("bob") == ""
+
+    // Cy's time is already up, but she still gets the result.
+    expect send("di", "resign\n") == result
+    expect receive("cy") == result + dropped
+  })
+}
+
+test "a line may have 256 bytes, and no more" {
+  with_server(() => {
+    connect(["ann"])
+    ending = each("\n", "\r\n")
+    expect send("ann", "play".pad_end(256) + ending) == waiting
+    reply = write_bytes("ann", "play".pad_end(257) + ending, 1s)
+    expect reply.bytes() == "That line is too long. Goodbye.\n".bytes and reply.is_closed()
   })
 }
 
@@ -262,5 +333,22 @@ test "a player who leaves a line unfinished for five minutes is dropped" {
     expect receive("bob") == ""
     wait(2m)
     expect receive("bob") == "Game over: West has left, so East wins.\n"
+  })
+}
+
+test "a line is still unfinished if it grows slowly, or if the opponent moves meanwhile" {
+  with_server(() => {
+    start_game("ann", "bob")
+    expect send("bob", "pu") == ""
+    wait(3m)
+    match each("grows", "opponent moves") {
+      "grows" => expect send("bob", "s") == ""
+      else => expect send("ann", "s9\n") != "" and receive("bob") != ""
+    }
+
+    wait(1m + 50s)
+    expect receive("ann") == ""
+    wait(15s)
+    expect receive("ann") == "Game over: East has left, so West wins.\n"
   })
 }

@@ -10,11 +10,13 @@ import ./refusals { SeatError }
 import ./river { CannotPush }
 
 const max_line_size = 256
+const line_timeout = 5m
 const browsing_timeout = 30m
 
 pub const options: listener.Options = listener.Options {
   idle_timeout: browsing_timeout,
-  read_timeout: 5m,
+  read_timeout: line_timeout,
+  request_read_timeout: line_timeout,  // Otherwise each byte would start the time again.
   shutdown_timeout: 4s,
   files_per_connection: 0,
   memory_per_connection: 128 << 10,  // Most of this is its half of a game's history.
