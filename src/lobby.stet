@@ -69,12 +69,14 @@ pub fn Lobby.arrive(edit self, edit tx: Tx) -> ClientId {
   id
 }
 
-// This is safe to repeat, as a cleanup has to be.
-pub fn Lobby.depart(edit self, edit tx: Tx, id: ClientId) {
+// This is safe to repeat, as a cleanup has to be. A shutdown ends connections one at a time, and
+// the player whose connection is first hasn't lost.
+pub fn Lobby.depart(edit self, edit tx: Tx, id: ClientId, is_shutdown: Bool = false) {
   client = @clients.get(id) else return
   match client.activity {
     :browsing => {}
     :waiting(password) => @waiting.remove(password)
+    :playing(seat) if is_shutdown => @end_match(seat.match_id)
     :playing(seat) => @forfeit(edit tx, seat, "has left")
   }
 

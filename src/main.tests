@@ -1,6 +1,6 @@
 // These tests run the real main on a simulated network and clock.
 import tasks
-import server/scenarios { checkpoint, close, send_sigterm, wait, write_bytes }
+import server/scenarios { checkpoint, close, send_sigterm, wait, write_bytes, write_bytes_until }
 
 with scenarios
 
@@ -15,6 +15,10 @@ fn with_server(scenario: fn()) {
 fn send(client: Str, text: Str) -> Text { write_bytes(client, text, 1s).bytes().utf8_lossy() }
 
 fn receive(client: Str) -> Text { send(client, "") }
+
+fn receive_rest(client: Str) -> Text {
+  write_bytes_until(client, "", 5s, reply => reply.is_closed()).bytes().utf8_lossy()
+}
 
 fn connect(clients: [Str]) {
   for client in clients { expect receive(client).starts_with("Welcome to Oxbow.") }
@@ -322,6 +326,30 @@ test "a shutdown gives nobody a win, even a player who is busy at the time" {
       () => tasks.all(() => send("bob", "moves\n".repeat(3)), () => send_sigterm()),
     )
     expect not (heard + receive("bob") + receive("ann")).contains("Game over")
+  })
+}
+
+test "a shutdown gives nobody a win, even if one player's commands run out before the other's" {
+  with_server(() => {
+    start_game("ann", "bob")
+
+    // Neither reads yet, so the server is still answering both when it's told to stop.
+    for (player, count) in [("ann", 100), ("bob", 200)] {
+      _ = write_bytes(player, "rules\n".repeat(count), 0s)
+    }
+
+    (_, heard) = tasks.all(
+      () => send_sigterm(),
+      () => {
+        wait(200ms)
+        ["ann", "bob"].map(player => receive_rest(player))
+      },
+    )
+
+    for text in heard {
+      expect not text.contains("Game over")
+      expect text.ends_with("The server is shutting down.\n")
+    }
   })
 }
 

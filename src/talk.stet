@@ -27,7 +27,8 @@ pub const options: listener.Options = listener.Options {
 unique type Presence { id: ClientId } cleanup depart(id)
 
 fn depart(id: ClientId) {
-  shared_state.change(SharedLobby, (state, tx) => state.depart(edit tx, id))
+  is_shutdown = listener.is_stopping()
+  shared_state.change(SharedLobby, (state, tx) => state.depart(edit tx, id, is_shutdown))
 }
 
 pub fn handle_connection(edit connection: listener.Connection) {
