@@ -18,7 +18,12 @@ pub type Illegal = game_over | not_your_turn | repeats_position
 
 pub type Verdict = won(Bank) | drawn
 
-pub fn Game.new(take opening: Position = position.opening()) -> Game { Game { history: [opening] } }
+pub fn Game.new(take opening: Position = position.opening()) -> Game {
+  // West goes first.
+  claim result.history == [opening] and result.turn() == :west
+
+  Game { history: [opening] }
+}
 
 pub fn Game.position(self) -> read Position { @history[@history.size - 1] }
 
@@ -28,8 +33,19 @@ pub fn Game.turn(self) -> Bank {
   if @pushes_made() % 2 == 0 { :west } else { :east }
 }
 
+// A push is legal if the game has pushes left, the river can make it, and it leads somewhere new.
+pub spec fn Game.allows(self, bend: Cell) -> Bool {
+  @history.size <= 24
+    and @position().river.can_push(bend)
+    and @position().pushed(bend) returns push
+    and not @history.has(push.after)
+}
+
 // Returns what a push would do. The same pushes are open to both players.
 pub fn Game.preview(self, bend: Cell) -> Push {
+  claim succeeds == @allows(bend)
+  claim if succeeds { identical(result, @position().pushed(bend)) }
+
   if @pushes_made() == max_pushes { fail Illegal.game_over }
   push = @position().pushed(bend)
   if @history.has(push.after) { fail Illegal.repeats_position }
@@ -39,6 +55,10 @@ pub fn Game.preview(self, bend: Cell) -> Push {
 pub fn Game.play(edit self, player: Bank, bend: Cell) -> Push {
   // **Turns.** Only the player whose turn it is can push, and then it's the other's turn.
   claim if succeeds { player == old @turn() and @turn() == player.opposite() }
+
+  // **Fair play.** Every legal push of theirs is accepted, and it's made just as it was asked for.
+  claim succeeds == (player == old @turn() and (old self).allows(bend))
+  claim if succeeds { identical(result, (old self).position().pushed(bend)) }
 
   // A push adds one position to the history, and a refused one changes nothing.
   claim if succeeds { identical(@history, old @history + [result.after]) }
@@ -52,8 +72,25 @@ pub fn Game.play(edit self, player: Bank, bend: Cell) -> Push {
 
 // From upstream to downstream.
 pub fn Game.legal_pushes(self) -> List<Push> {
+  // It lists every legal push, and no other.
+  claim every push in result {
+    @allows(push.bend) and identical(push, @position().pushed(push.bend))
+  }
+
+  claim every cell: Cell {
+    if @allows(cell) { result.any(push => push.bend == cell) }
+  }
+
   var pushes = List<Push>()
-  for cell in @position().river.course {
+  for at, cell in @position().river.course {
+    invariant every push in pushes {
+      @allows(push.bend) and identical(push, @position().pushed(push.bend))
+    }
+
+    invariant every done in @position().river.course[..at] {
+      if @allows(done) { pushes.any(push => push.bend == done) }
+    }
+
     pushes.push(@preview(cell) catch _ { continue })  // Every failure is a refusal.
   }
 

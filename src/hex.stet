@@ -46,6 +46,13 @@ pub fn Cell.touches(self, other: Cell) -> Bool {
   (across == 2 and down == 0) or (across == 1 and down == 1)
 }
 
+// Whether a cell has a side on the edge of the board.
+pub spec fn Cell.is_on_rim(self) -> Bool {
+  @row == 0
+    or @row == rows - 1
+    or (@column - middle_column).abs() + (@row - middle_row).abs() == middle_column
+}
+
 // ## Names
 
 pub fn column_letter(column: Int) -> Char {

@@ -50,6 +50,15 @@ pub fn Position.terrain_at(self, cell: Cell) -> Terrain? {
 pub data Push { bend: Cell, eroded: [Cell; 3], oxbows: List<List<Cell>>, after: Position }
 
 pub fn Position.pushed(self, bend: Cell) -> Push {
+  // The river decides whether a push can be made, and where the water goes.
+  claim succeeds == @river.can_push(bend)
+  claim if succeeds {
+    @river.pushed(bend) returns moved
+      and result.bend == bend
+      and result.eroded == moved.eroded
+      and result.after.river == moved.river
+  }
+
   shift = @river.pushed(bend)
   var features = copy @features
   for cell, terrain in @features {

@@ -47,6 +47,32 @@ pub fn River.covers(self, cell: Cell) -> Bool { @course.has(cell) }
 
 pub type CannotPush = not_river | fixed_end | straight | off_board
 
+// A cell can be pushed if the river turns there, and the board goes on beyond it.
+pub spec fn River.can_push(self, cell: Cell) -> Bool {
+  at = @course.find(cell) else return false
+  0 < at < @course.size - 1
+    and not is_straight(@course[at - 1], cell, @course[at + 1])
+    and not cell.is_on_rim()
+}
+
+spec fn is_straight(before: Cell, cell: Cell, after: Cell) -> Bool {
+  cell.column - before.column == after.column - cell.column
+    and cell.row - before.row == after.row - cell.row
+}
+
+// Of a bend's six neighbors, two are river and one lies between those. The rest are outside it.
+pub spec fn River.is_outside(self, bend: Cell, cell: Cell) -> Bool {
+  at = @course.find(bend) else return false
+  0 < at < @course.size - 1 and is_outside_turn(@course[at - 1], bend, @course[at + 1], cell)
+}
+
+spec fn is_outside_turn(before: Cell, bend: Cell, after: Cell, cell: Cell) -> Bool {
+  cell.touches(bend)
+    and cell != before
+    and cell != after
+    and not (cell.touches(before) and cell.touches(after))
+}
+
 // What a push did to the river.
 pub data Shift {
   river: River,
@@ -59,6 +85,7 @@ pub data Shift {
 fn arc_around(before: Cell, bend: Cell, after: Cell) -> [Cell; 3] {
   proved require before.touches(bend) and bend.touches(after)
   proved require before != after and not before.touches(after)
+  claim succeeds == (not is_straight(before, bend, after) and not bend.is_on_rim())
   claim if succeeds {
     before.touches(result[0])
       and result[0].touches(result[1])
@@ -69,6 +96,12 @@ fn arc_around(before: Cell, bend: Cell, after: Cell) -> [Cell; 3] {
 
   claim if succeeds {
     every cell in result { cell.touches(bend) and cell != before and cell != after }
+  }
+
+  claim if succeeds {
+    every cell: Cell {
+      result.has(cell) == is_outside_turn(before, bend, after, cell)
+    }
   }
 
   first = hex.cell_at(2 * bend.column - after.column, 2 * bend.row - after.row)
@@ -85,6 +118,12 @@ fn arc_around(before: Cell, bend: Cell, after: Cell) -> [Cell; 3] {
 // The river leaves the bend's cell and flows around the outside of it, and then takes every
 // shortcut that this has opened.
 pub fn River.pushed(self, bend: Cell) -> Shift {
+  // Every bend with room outside it can be pushed, and erodes just the cells outside it.
+  claim succeeds == @can_push(bend)
+  claim if succeeds {
+    every cell: Cell { result.eroded.has(cell) == @is_outside(bend, cell) }
+  }
+
   // A push moves the river off the bend, and onto nothing but cells beside it that were dry.
   claim if succeeds { @covers(bend) and not result.river.covers(bend) }
   claim if succeeds {
