@@ -4,7 +4,7 @@
 // bank changes each time you cross the river. Unlike a flood fill from the edges, this also places
 // the pockets that the river closes off against the rim of the board.
 import ./hex { Cell }
-import ./river { River }
+import ./river { River, is_unbroken }
 
 pub table Bank | title: Str {
   west         | "West"
@@ -52,6 +52,18 @@ pub proof fn only_the_river_divides(river: River, a: Cell, b: Cell) {
     neighbors_agree(river.course, a, b)
   } else {
     neighbors_agree(river.course, b, a)
+  }
+}
+
+// So no walk gets from one bank to the other with dry feet.
+pub proof fn a_dry_walk_keeps_its_bank(river: River, walk: [Cell], at: Int) {
+  require is_unbroken(walk) and 0 <= at < walk.size
+  require every cell in walk { not river.covers(cell) }
+  claim bank_of(river, walk[at]) == bank_of(river, walk[0])
+
+  if at > 0 {
+    a_dry_walk_keeps_its_bank(river, walk, at - 1)
+    only_the_river_divides(river, walk[at - 1], walk[at])
   }
 }
 

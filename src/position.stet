@@ -33,6 +33,11 @@ pub fn opening() -> Position {
 
 // The river washes away whatever it covers.
 pub fn Position.new(take river: River, take features: Map<Cell, Terrain>) -> Position {
+  claim result.river == river
+  claim every cell: Cell {
+    river.covers(cell) or result.terrain_at(cell) == ((old features).get(cell) else Terrain.land)
+  }
+
   features.retain((cell, terrain) => terrain != :land and not river.covers(cell))
   Position { river, features }
 }
@@ -57,21 +62,35 @@ pub fn Position.pushed(self, bend: Cell) -> Push {
       and result.bend == bend
       and result.eroded == moved.eroded
       and result.after.river == moved.river
+      and result.oxbows == moved.bypassed.filter(stretch => stretch.size >= 3)
   }
 
-  shift = @river.pushed(bend)
-  var features = copy @features
-  for cell, terrain in @features {
-    if terrain is :silt { features[cell] = :farm }
-  }
-
-  features[bend] = :silt
-  for stretch in shift.bypassed {
-    for cell in stretch {
-      features[cell] = if is_oxbow(stretch) { :lake } else { :silt }
+  // **Left behind.** A cell that the water has left is lake if it's in an oxbow, and otherwise
+  // silt.
+  claim if succeeds {
+    every cell: Cell {
+      if (@river.covers(cell) or result.eroded.has(cell)) and not result.after.river.covers(cell) {
+        result.after.terrain_at(cell)
+          == if river.is_in_any(result.oxbows, cell) { Terrain.lake } else { Terrain.silt }
+      }
     }
   }
 
+  claim if succeeds { result.after.terrain_at(bend) == :silt }
+
+  // **Left alone.** Any other cell keeps what it had, except that silt becomes a farm.
+  claim if succeeds {
+    every cell: Cell {
+      if @terrain_at(cell) is some(was) and not result.eroded.has(cell) {
+        result.after.terrain_at(cell) == if was is :silt { Terrain.farm } else { was }
+      }
+    }
+  }
+
+  shift = @river.pushed(bend)
+  var features = ripened(@features)
+  features[bend] = :silt
+  abandon(edit features, shift.bypassed)
   Push {
     bend,
     eroded: shift.eroded,
@@ -80,7 +99,77 @@ pub fn Position.pushed(self, bend: Cell) -> Push {
   }
 }
 
+fn ripened(features: Map<Cell, Terrain>) -> Map<Cell, Terrain> {
+  claim every cell: Cell {
+    result.get(cell)
+      == if features.get(cell) == :silt { some(Terrain.farm) } else { features.get(cell) }
+  }
+
+  var ripe = copy features
+  for cell, terrain in features {
+    invariant every other: Cell {
+      ripe.get(other)
+        == if features.get(other) == :silt and not _rest.has(other) {
+          some(Terrain.farm)
+        } else {
+          features.get(other)
+        }
+    }
+
+    if terrain is :silt { ripe[cell] = :farm }
+  }
+
+  ripe
+}
+
+fn abandon(edit features: Map<Cell, Terrain>, stretches: [List<Cell>]) {
+  proved require river.are_separate_stretches(stretches)
+  claim every stretch in stretches {
+    every cell in stretch {
+      features.get(cell) == if stretch.size >= 3 { Terrain.lake } else { Terrain.silt }
+    }
+  }
+
+  claim every cell: Cell {
+    river.is_in_any(stretches, cell) or features.get(cell) == (old features).get(cell)
+  }
+
+  for at, stretch in stretches {
+    invariant every i in 0..at {
+      every cell in stretches[i] {
+        features.get(cell) == if stretches[i].size >= 3 { Terrain.lake } else { Terrain.silt }
+      }
+    }
+
+    invariant every cell: Cell {
+      river.is_in_any(stretches, cell) or features.get(cell) == (old features).get(cell)
+    }
+
+    cover(edit features, stretch, if is_oxbow(stretch) { :lake } else { :silt })
+  }
+}
+
+fn cover(edit features: Map<Cell, Terrain>, cells: [Cell], terrain: Terrain) {
+  claim every cell: Cell {
+    features.get(cell) == if cells.has(cell) { some(terrain) } else { (old features).get(cell) }
+  }
+
+  for cell in cells { features[cell] = terrain }
+}
+
 fn is_oxbow(stretch: [Cell]) -> Bool { stretch.size >= min_oxbow_size }
+
+// **One owner.** All of a new oxbow is lake, and on the same bank, so the news can name its owner.
+pub proof fn an_oxbow_has_one_owner(before: Position, bend: Cell, oxbow: [Cell], at: Int) {
+  require before.pushed(bend) returns push and push.oxbows.has(oxbow) and 0 <= at < oxbow.size
+  claim before.pushed(bend).after.terrain_at(oxbow[at]) == :lake
+  claim before.pushed(bend).after.bank_of(oxbow[at]) == before.pushed(bend).after.bank_of(oxbow[0])
+
+  spec push = before.pushed(bend)
+  prove before.river.pushed(bend).bypassed.has(oxbow)
+  prove river.is_unbroken(oxbow) and every cell in oxbow { not push.after.river.covers(cell) }
+  banks.a_dry_walk_keeps_its_bank(push.after.river, oxbow, at)
+}
 
 // Returns the farms that `bank` has now, on cells that were the other bank's before.
 pub fn Position.farms_won(self, bank: Bank, since: Position) -> List<Cell> {

@@ -80,6 +80,23 @@ pub data Shift {
   bypassed: List<List<Cell>>,  // the stretch that each shortcut left out
 }
 
+pub spec fn is_in_any(stretches: [List<Cell>], cell: Cell) -> Bool {
+  any stretch in stretches { stretch.has(cell) }
+}
+
+// Each is an unbroken run of different cells, and no two share a cell.
+pub spec fn are_separate_stretches(stretches: [List<Cell>]) -> Bool {
+  every j in 0..stretches.size {
+    is_unbroken(stretches[j]) and never_revisits(stretches[j]) and every i in 0..j {
+      every cell in stretches[i] { not stretches[j].has(cell) }
+    }
+  }
+}
+
+pub spec fn is_unbroken(path: [Cell]) -> Bool {
+  every i in 1..path.size { path[i - 1].touches(path[i]) }
+}
+
 // Returns the three cells around the outside of a bend, from upstream to downstream. They begin
 // opposite the cell after the bend, and end opposite the one before it.
 fn arc_around(before: Cell, bend: Cell, after: Cell) -> [Cell; 3] {
@@ -141,6 +158,18 @@ pub fn River.pushed(self, bend: Cell) -> Shift {
     }
   }
 
+  // Those stretches have every other cell that the water has left, and nothing else.
+  claim if succeeds {
+    every cell: Cell {
+      is_in_any(result.bypassed, cell)
+        == (cell != bend
+          and (@covers(cell) or result.eroded.has(cell))
+          and not result.river.covers(cell))
+    }
+  }
+
+  claim if succeeds { are_separate_stretches(result.bypassed) }
+
   at = @course.find(bend) else fail CannotPush.not_river
   if at == 0 or at == @course.size - 1 { fail CannotPush.fixed_end }
 
@@ -158,6 +187,8 @@ fn detour(course: [Cell], at: Int, arc: [Cell; 3]) -> List<Cell> {
   proved require every cell in arc { not course.has(cell) }
   claim runs_to_sea(result) and never_revisits(result)
   claim every cell in result { cell != course[at] and (course.has(cell) or arc.has(cell)) }
+  claim every cell in course { cell == course[at] or result.has(cell) }
+  claim every cell in arc { result.has(cell) }
 
   course[..at] + arc + course[at + 1..]
 }
@@ -166,9 +197,7 @@ fn detour(course: [Cell], at: Int, arc: [Cell; 3]) -> List<Cell> {
 fn take_shortcuts(path: [Cell]) -> (River, List<List<Cell>>) {
   proved require runs_to_sea(path) and never_revisits(path)
   claim every cell in result.0.course { path.has(cell) }
-  claim every stretch in result.1 {
-    every cell in stretch { not result.0.covers(cell) }
-  }
+  claim splits_into(path, result.0.course, result.1)
 
   var course: List<Cell> = [source], bypassed = List<List<Cell>>(), at = 0
   while at < path.size - 1 {
@@ -177,10 +206,7 @@ fn take_shortcuts(path: [Cell]) -> (River, List<List<Cell>>) {
     invariant every i in 1..course.size { course[i - 1].touches(course[i]) }
     invariant never_revisits(course) and never_touches(course)
     invariant every cell in course { path[..at + 1].has(cell) }
-
-    invariant every stretch in bypassed {
-      every cell in stretch { not course.has(cell) and path[..at].has(cell) }
-    }
+    invariant splits_into(path[..at + 1], course, bypassed)
 
     // Nothing downstream can meet the course again, except by carrying on from its end.
     invariant every i in 0..course.size - 1 {
@@ -189,10 +215,56 @@ fn take_shortcuts(path: [Cell]) -> (River, List<List<Cell>>) {
 
     next = path.find_last_where(cell => path[at].touches(cell)) else panic("the path is unbroken")
     prove next > at
+    proof one_more_step(path, at, next, course, bypassed)
     if next > at + 1 { bypassed.push(copy path[at + 1..next]) }
     course.push(path[next])
     at = next
   }
 
   (River { course }, bypassed)
+}
+
+// ## Why no cell is lost on the way
+
+// Each cell of `path` is either in `course` or in just one of `stretches`, and those have no
+// others.
+spec fn splits_into(path: [Cell], course: [Cell], stretches: [List<Cell>]) -> Bool {
+  opaque
+  are_separate_stretches(stretches)
+    and (every cell in course { path.has(cell) })
+    and every cell: Cell {
+      is_in_any(stretches, cell) == (path.has(cell) and not course.has(cell))
+    }
+}
+
+proof fn one_more_step(path: [Cell], at: Int, next: Int, course: [Cell], stretches: [List<Cell>]) {
+  require 0 <= at < next < path.size and is_unbroken(path) and never_revisits(path)
+  require splits_into(path[..at + 1], course, stretches)
+  claim splits_into(
+    path[..next + 1],
+    course + [path[next]],
+    if next > at + 1 { stretches + [path[at + 1..next]] } else { stretches },
+  )
+
+  spec done = path[..at + 1]
+  spec skipped = path[at + 1..next]
+  prove every cell in skipped { not done.has(cell) and cell != path[next] }
+  prove not done.has(path[next])
+  prove path[..next + 1] == done + skipped + [path[next]]
+  prove every cell: Cell {
+    path[..next + 1].has(cell) == (done.has(cell) or skipped.has(cell) or cell == path[next])
+  }
+
+  prove every cell in skipped { not is_in_any(stretches, cell) }
+  prove is_unbroken(skipped) and never_revisits(skipped)
+  one_more_stretch(stretches, skipped)
+}
+
+proof fn one_more_stretch(stretches: [List<Cell>], added: [Cell]) {
+  require are_separate_stretches(stretches) and is_unbroken(added) and never_revisits(added)
+  require every cell in added { not is_in_any(stretches, cell) }
+  claim are_separate_stretches(stretches + [added])
+  claim every cell: Cell {
+    is_in_any(stretches + [added], cell) == (is_in_any(stretches, cell) or added.has(cell))
+  }
 }
