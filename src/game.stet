@@ -99,6 +99,19 @@ pub fn Game.legal_pushes(self) -> List<Push> {
 
 // Returns none until the game is over.
 pub fn Game.verdict(self) -> Verdict? {
+  // **The end.** A game goes on for just as long as there's a legal push.
+  claim (result is none) == any cell: Cell { @allows(cell) }
+
+  // **The winner.** The bank that's worth more wins, and it's a draw if neither is.
+  spec lead = @position().worth(:west, hex.all_cells) - @position().worth(:east, hex.all_cells)
+  claim if result is some(verdict) {
+    match verdict {
+      :won(:west) => lead > 0
+      :won(:east) => lead < 0
+      :drawn => lead == 0
+    }
+  }
+
   if not @legal_pushes().is_empty() { return none }
   (west, east) = (@position().score(:west), @position().score(:east))
   if west == east {

@@ -28,10 +28,21 @@ pub fn cell_at(column: Int, row: Int) -> Cell? {
 // In reading order.
 pub const all_cells: List<Cell> = list_cells()
 
+// Whatever is counted over `all_cells` is counted once for each cell of the board.
+pub proof fn each_cell_is_listed_once(cell: Cell) { claim all_cells.count_of(cell) == 1 }
+
 fn list_cells() -> List<Cell> {
+  claim every cell: Cell { result.count_of(cell) == 1 }
+
   var cells = List<Cell>()
   for row in 0..rows {
+    invariant every cell: Cell { cells.count_of(cell) == Int(cell.row < row) }
+
     for column in 0..columns {
+      invariant every cell: Cell {
+        cells.count_of(cell) == Int(cell.row < row or (cell.row == row and cell.column < column))
+      }
+
       if cell_at(column, row) is some(cell) { cells.push(cell) }
     }
   }

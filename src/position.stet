@@ -173,16 +173,45 @@ pub proof fn an_oxbow_has_one_owner(before: Position, bend: Cell, oxbow: [Cell],
 
 // Returns the farms that `bank` has now, on cells that were the other bank's before.
 pub fn Position.farms_won(self, bank: Bank, since: Position) -> List<Cell> {
+  claim every cell: Cell {
+    result.has(cell)
+      == (@has_on(bank, :farm, cell) and since.bank_of(cell) is some(owner) and owner != bank)
+  }
+
   @holdings(bank, :farm).filter(cell => since.bank_of(cell) == bank.opposite())
 }
 
 // ## Scoring
 
+pub spec fn Position.has_on(self, bank: Bank, terrain: Terrain, cell: Cell) -> Bool {
+  @terrain_at(cell) == terrain and banks.bank_of(@river, cell) == bank
+}
+
+spec fn Position.number_of(self, bank: Bank, terrain: Terrain, cells: [Cell]) -> Int {
+  cells.count(cell => @has_on(bank, terrain, cell))
+}
+
+// What the rules say that a bank's share of `cells` is worth.
+pub spec fn Position.worth(self, bank: Bank, cells: [Cell]) -> Int {
+  @number_of(bank, :land, cells)
+    + @number_of(bank, :silt, cells)
+    + 2 * @number_of(bank, :farm, cells)
+    + 3 * @number_of(bank, :lake, cells)
+}
+
 pub fn Position.holdings(self, bank: Bank, terrain: Terrain) -> List<Cell> {
+  claim every cell: Cell { result.has(cell) == @has_on(bank, terrain, cell) }
+  claim result.size == @number_of(bank, terrain, hex.all_cells)
+
+  prove every cell: Cell { hex.all_cells.has(cell) } by { hex.each_cell_is_listed_once(cell) }
   hex.all_cells.filter(cell => @terrain_at(cell) == terrain and @bank_of(cell) == bank)
 }
 
 pub fn Position.score(self, bank: Bank) -> Int {
+  // **Its own points.** A bank scores for what's on its side now, and for nothing else.
+  claim result == @worth(bank, hex.all_cells)
+
+  proof points_add_up_to_worth(self, bank, hex.all_cells)
   hex.all_cells.sum(cell => @points_for(bank, cell))
 }
 
@@ -206,4 +235,12 @@ proof fn each_cell_scores_once(position: Position, cells: [Cell]) {
     == cells.sum(cell => position.points_at(cell))
 
   if not cells.is_empty() { each_cell_scores_once(position, cells[..cells.size - 1]) }
+}
+
+proof fn points_add_up_to_worth(position: Position, bank: Bank, cells: [Cell]) {
+  claim cells.sum(cell => position.points_for(bank, cell)) == position.worth(bank, cells)
+
+  if not cells.is_empty() {
+    points_add_up_to_worth(position, bank, cells[..cells.size - 1])
+  }
 }
