@@ -18,6 +18,10 @@ type MatchId = distinct Int
 // A game in progress, and its players.
 data Match { game: Game, west: ClientId, east: ClientId }
 
+fn Match.player(self, bank: Bank) -> ClientId {
+  if bank is :west { @west } else { @east }
+}
+
 data Seat { match_id: MatchId, bank: Bank }
 
 type Activity = browsing | waiting(password: Text) | playing(Seat)
@@ -32,6 +36,49 @@ pub type Lobby {
   matches: Table<MatchId, Match> = Table(),
   arrivals: Int = 0,
   matches_started: Int = 0,
+}
+  // **Nobody plays alone.** Both players of every game are connected, each in their own seat.
+  claim every id: MatchId {
+    if @matches.get(id) is some(held) {
+      activity(@clients, held.west) == :playing(Seat { match_id: id, bank: :west })
+        and activity(@clients, held.east) == :playing(Seat { match_id: id, bank: :east })
+    }
+  }
+  // **Own seat.** A client's seat is in a game that's going on, and belongs to that client.
+  claim every id: ClientId {
+    if activity(@clients, id) is some(:playing(seat)) {
+      @matches.get(seat.match_id) is some(held) and held.player(seat.bank) == id
+    }
+  }
+  // Those who can be paired are just those who are connected and waiting.
+  claim every id: ClientId {
+    if activity(@clients, id) is some(:waiting(password)) { @waiting.get(password) == id }
+  }
+  claim every password: Text {
+    if @waiting.get(password) is some(id) { activity(@clients, id) == :waiting(password) }
+  }
+  // No id is given out twice.
+  claim every id: ClientId {
+    if @clients.has(id) { Int(id) <= @arrivals }
+  }
+  claim every id: MatchId {
+    if @matches.has(id) { Int(id) <= @matches_started }
+  }
+
+// This is none for a client that isn't connected.
+spec fn activity(clients: Table<ClientId, Client>, id: ClientId) -> Activity? {
+  clients.get(id)?.activity
+}
+
+spec fn Lobby.has_seat_in(self, id: ClientId, match_id: MatchId) -> Bool {
+  @matches.get(match_id) is some(held) and (held.west == id or held.east == id)
+}
+
+// Whether all that has changed is what clients have been told.
+spec fn Lobby.is_as_it_was(self, was: Lobby) -> Bool {
+  identical(@matches, was.matches)
+    and identical(@waiting, was.waiting)
+    and every id: ClientId { activity(@clients, id) == activity(was.clients, id) }
 }
 
 fn Lobby.visit_tables(edit self, edit visitor: Visitor) {
@@ -55,6 +102,8 @@ pub fn Lobby.take_output(edit self, id: ClientId) -> Text {
 }
 
 pub fn Lobby.tell(edit self, edit tx: Tx, id: ClientId, message: Str) {
+  claim @is_as_it_was(old self)
+
   @clients.at_to_edit(id).outbox.add("{message}\n")
   tx.wake_all(output_added(id))
 }
@@ -72,10 +121,20 @@ pub fn Lobby.arrive(edit self, edit tx: Tx) -> ClientId {
 // This is safe to repeat, as a cleanup has to be. A shutdown ends connections one at a time, and
 // the player whose connection is first hasn't lost.
 pub fn Lobby.depart(edit self, edit tx: Tx, id: ClientId, is_shutdown: Bool = false) {
+  // The client is gone. So is its game, and no other.
+  claim not @clients.has(id)
+  claim every match_id: MatchId {
+    if (old self).has_seat_in(id, match_id) {
+      not @matches.has(match_id)
+    } else {
+      identical(@matches.get(match_id), (old @matches).get(match_id))
+    }
+  }
+
   client = @clients.get(id) else return
   match client.activity {
     :browsing => {}
-    :waiting(password) => @waiting.remove(password)
+    :waiting(_) => @stop_waiting(id)
     :playing(seat) if is_shutdown => @end_match(seat.match_id)
     :playing(seat) => @forfeit(edit tx, seat, "has left")
   }
@@ -100,20 +159,22 @@ pub fn Lobby.run(edit self, edit tx: Tx, id: ClientId, command: Command) {
 }
 
 fn Lobby.find_opponent(edit self, edit tx: Tx, id: ClientId, password: Str) {
-  match @clients.at(id).activity {
-    :browsing => {}
-    :waiting(earlier) => @waiting.remove(earlier)
-    :playing(_) => fail SeatError.already_playing
-  }
-
+  if @clients.at(id).activity is :playing(_) { fail SeatError.already_playing }
+  @stop_waiting(id)
   if @waiting.get(password) is some(opponent) {
-    @waiting.remove(password)
+    @stop_waiting(opponent)
     @start_match(edit tx, west: opponent, east: id)
   } else {
     @waiting.put(password, id)
     @clients.at_to_edit(id).activity = :waiting(password)
     @tell(edit tx, id, "Waiting for an opponent.")
   }
+}
+
+fn Lobby.stop_waiting(edit self, id: ClientId) {
+  :waiting(password) = @clients.at(id).activity else return
+  @waiting.remove(password)
+  @clients.at_to_edit(id).activity = :browsing
 }
 
 // A command never names a game or a bank, so a client can only act from its own seat.
@@ -131,11 +192,15 @@ fn Lobby.run_in_game(edit self, edit tx: Tx, id: ClientId, command: GameCommand)
 // ## Matches
 
 fn Lobby.start_match(edit self, edit tx: Tx, west: ClientId, east: ClientId) {
+  proved require west != east
+  proved require activity(@clients, west) == :browsing and activity(@clients, east) == :browsing
+
   @matches_started += 1
   id = MatchId(@matches_started)
   @matches.put(id, Match { game: Game(), west, east })
+  @clients.at_to_edit(west).activity = :playing(Seat { match_id: id, bank: :west })
+  @clients.at_to_edit(east).activity = :playing(Seat { match_id: id, bank: :east })
   for bank in Bank.all {
-    @clients.at_to_edit(@player(id, bank)).activity = :playing(Seat { match_id: id, bank })
     @tell(
       edit tx,
       @player(id, bank),
@@ -145,11 +210,11 @@ fn Lobby.start_match(edit self, edit tx: Tx, west: ClientId, east: ClientId) {
   }
 }
 
-fn Lobby.player(self, id: MatchId, bank: Bank) -> ClientId {
-  if bank is :west { @matches.at(id).west } else { @matches.at(id).east }
-}
+fn Lobby.player(self, id: MatchId, bank: Bank) -> ClientId { @matches.at(id).player(bank) }
 
 fn Lobby.tell_both(edit self, edit tx: Tx, id: MatchId, message: Str) {
+  claim @is_as_it_was(old self)
+
   for bank in Bank.all { @tell(edit tx, @player(id, bank), message) }
 }
 
@@ -169,11 +234,34 @@ fn Lobby.push(edit self, edit tx: Tx, seat: Seat, bend: Cell) {
 }
 
 fn Lobby.forfeit(edit self, edit tx: Tx, loser: Seat, reason: Str) {
+  claim @has_ended(loser.match_id, old self)
+
   @tell_both(edit tx, loser.match_id, view.forfeit(loser.bank, reason))
   @end_match(loser.match_id)
 }
 
+// Whether that game is gone and its players are free, with all else as it was.
+spec fn Lobby.has_ended(self, id: MatchId, was: Lobby) -> Bool {
+  not @matches.has(id)
+    and (every other: MatchId {
+      other == id or identical(@matches.get(other), was.matches.get(other))
+    })
+    and every client: ClientId {
+      activity(@clients, client)
+        == if was.has_seat_in(client, id) {
+          some(Activity.browsing)
+        } else {
+          activity(was.clients, client)
+        }
+    }
+}
+
 fn Lobby.end_match(edit self, id: MatchId) {
-  for bank in Bank.all { @clients.at_to_edit(@player(id, bank)).activity = :browsing }
+  claim @has_ended(id, old self)
+
+  for player in [@player(id, :west), @player(id, :east)] {
+    @clients.at_to_edit(player).activity = :browsing
+  }
+
   @matches.remove(id)
 }

@@ -1,6 +1,6 @@
 // With few clients and passwords, random steps often meet.
 type Person = ann | bob | cy | di
-type Action = play | play_friend | push | play_out | resign | reconnect
+type Action = play | play_friend | push | play_out | resign | reconnect | shut_out
 
 // A refused command's edits are dropped, as `shared_state.change` drops them.
 fn Lobby.attempt(edit self, id: ClientId, command: Command) {
@@ -52,8 +52,9 @@ test "nobody is left in a game alone, and nothing is kept once all have gone" (
         lobby.run(edit tx, mover, lobby.first_legal_push(seat))
       }
       :resign => lobby.attempt(id, :in_game(:resign))
-      :reconnect => {
-        for _ in 0..2 { lobby.depart(edit tx, id) }  // A cleanup may run again.
+      :reconnect | :shut_out => {
+        // A cleanup may run again.
+        for _ in 0..2 { lobby.depart(edit tx, id, is_shutdown: action is :shut_out) }
         ids[Int(person)] = lobby.arrive(edit tx)
       }
     }
