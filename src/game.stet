@@ -52,6 +52,13 @@ pub fn Game.preview(self, bend: Cell) -> Push {
   push
 }
 
+// Whether this game is `earlier` after just that push.
+pub spec fn Game.follows(self, earlier: Game, bend: Cell) -> Bool {
+  opaque
+  earlier.position().pushed(bend) returns push
+    and identical(@history, earlier.history + [push.after])
+}
+
 pub fn Game.play(edit self, player: Bank, bend: Cell) -> Push {
   // **Turns.** Only the player whose turn it is can push, and then it's the other's turn.
   claim if succeeds { player == old @turn() and @turn() == player.opposite() }
@@ -59,6 +66,7 @@ pub fn Game.play(edit self, player: Bank, bend: Cell) -> Push {
   // **Fair play.** Every legal push of theirs is accepted, and it's made just as it was asked for.
   claim succeeds == (player == old @turn() and (old self).allows(bend))
   claim if succeeds { identical(result, (old self).position().pushed(bend)) }
+  claim if succeeds { @follows(old self, bend) }
 
   // A push adds one position to the history, and a refused one changes nothing.
   claim if succeeds { identical(@history, old @history + [result.after]) }

@@ -57,29 +57,13 @@ pub type Lobby {
   claim every password: Text {
     if @waiting.get(password) is some(id) { activity(@clients, id) == :waiting(password) }
   }
-  // No id is given out twice.
+  // The next ids aren't in use.
   claim every id: ClientId {
     if @clients.has(id) { Int(id) <= @arrivals }
   }
   claim every id: MatchId {
     if @matches.has(id) { Int(id) <= @matches_started }
   }
-
-// This is none for a client that isn't connected.
-spec fn activity(clients: Table<ClientId, Client>, id: ClientId) -> Activity? {
-  clients.get(id)?.activity
-}
-
-spec fn Lobby.has_seat_in(self, id: ClientId, match_id: MatchId) -> Bool {
-  @matches.get(match_id) is some(held) and (held.west == id or held.east == id)
-}
-
-// Whether all that has changed is what clients have been told.
-spec fn Lobby.is_as_it_was(self, was: Lobby) -> Bool {
-  identical(@matches, was.matches)
-    and identical(@waiting, was.waiting)
-    and every id: ClientId { activity(@clients, id) == activity(was.clients, id) }
-}
 
 fn Lobby.visit_tables(edit self, edit visitor: Visitor) {
   @clients.visit(edit visitor)
@@ -98,6 +82,8 @@ pub fn output_added(id: ClientId) -> tasks.Notify { any_output_added.derive(Int(
 pub fn Lobby.has_output(self, id: ClientId) -> Bool { not @clients.at(id).outbox.is_empty() }
 
 pub fn Lobby.take_output(edit self, id: ClientId) -> Text {
+  claim @is_as_it_was(old self)
+
   replace(edit @clients.at_to_edit(id).outbox, "")
 }
 
@@ -111,6 +97,10 @@ pub fn Lobby.tell(edit self, edit tx: Tx, id: ClientId, message: Str) {
 // ## Coming and going
 
 pub fn Lobby.arrive(edit self, edit tx: Tx) -> ClientId {
+  // A newcomer never inherits another client's seat.
+  claim not (old @clients).has(result) and activity(@clients, result) == :browsing
+  claim identical(@matches, old @matches)
+
   @arrivals += 1
   id = ClientId(@arrivals)
   @clients.put(id, Client {})
@@ -127,7 +117,7 @@ pub fn Lobby.depart(edit self, edit tx: Tx, id: ClientId, is_shutdown: Bool = fa
     if (old self).has_seat_in(id, match_id) {
       not @matches.has(match_id)
     } else {
-      identical(@matches.get(match_id), (old @matches).get(match_id))
+      @keeps_game(match_id, old self)
     }
   }
 
@@ -149,6 +139,31 @@ pub fn Lobby.is_seated(self, id: ClientId) -> Bool { @clients.at(id).activity is
 
 // If this fails, the command is refused, and `shared_state.change` drops its edits.
 pub fn Lobby.run(edit self, edit tx: Tx, id: ClientId, command: Command) {
+  // **Own game.** A client can't change or end a game that it isn't playing in.
+  claim every match_id: MatchId {
+    if old @matches.has(match_id) and not (old self).has_seat_in(id, match_id) {
+      @keeps_game(match_id, old self)
+    }
+  }
+
+  // **Own turn.** A push is accepted just when it's legal, and it's the turn of the client's bank.
+  spec seat = (old self).seat_of(id)
+  claim if command is :in_game(:push(bend)) {
+    succeeds == (seat is some(own) and (old self).may_push(own, bend))
+  }
+
+  // Only a push or a resignation changes the client's own game.
+  claim if succeeds and seat is some(own) {
+    if command is :in_game(asked) {
+      @has_carried_out(asked, own.match_id, old self)
+    } else {
+      @keeps_game(own.match_id, old self)
+    }
+  }
+
+  // A refused command changes nothing, even before its edits are dropped.
+  claim if fails { @has_same_rows(old self) }
+
   match command {
     :play(password) => @find_opponent(edit tx, id, password)
     :in_game(game_command) => @run_in_game(edit tx, id, game_command)
@@ -159,6 +174,12 @@ pub fn Lobby.run(edit self, edit tx: Tx, id: ClientId, command: Command) {
 }
 
 fn Lobby.find_opponent(edit self, edit tx: Tx, id: ClientId, password: Str) {
+  claim fails == ((old self).seat_of(id) is not none)
+  claim if fails { identical(self, old self) }
+  claim every match_id: MatchId {
+    if old @matches.has(match_id) { @keeps_game(match_id, old self) }
+  }
+
   if @clients.at(id).activity is :playing(_) { fail SeatError.already_playing }
   @stop_waiting(id)
   if @waiting.get(password) is some(opponent) {
@@ -179,6 +200,18 @@ fn Lobby.stop_waiting(edit self, id: ClientId) {
 
 // A command never names a game or a bank, so a client can only act from its own seat.
 fn Lobby.run_in_game(edit self, edit tx: Tx, id: ClientId, command: GameCommand) {
+  spec own = (old self).seat_of(id)
+  claim if command is :push(bend) {
+    succeeds == (own is some(seat) and (old self).may_push(seat, bend))
+  }
+
+  claim if succeeds {
+    own is some(seat) and @has_carried_out(command, seat.match_id, old self)
+  }
+
+  claim if fails { @has_same_rows(old self) }
+  claim every other: MatchId { own?.match_id == other or @keeps_game(other, old self) }
+
   :playing(seat) = @clients.at(id).activity else fail SeatError.not_playing
   match command {
     :push(bend) => @push(edit tx, seat, bend)
@@ -194,6 +227,9 @@ fn Lobby.run_in_game(edit self, edit tx: Tx, id: ClientId, command: GameCommand)
 fn Lobby.start_match(edit self, edit tx: Tx, west: ClientId, east: ClientId) {
   proved require west != east
   proved require activity(@clients, west) == :browsing and activity(@clients, east) == :browsing
+  claim every other: MatchId {
+    if old @matches.has(other) { @keeps_game(other, old self) }
+  }
 
   @matches_started += 1
   id = MatchId(@matches_started)
@@ -219,10 +255,25 @@ fn Lobby.tell_both(edit self, edit tx: Tx, id: MatchId, message: Str) {
 }
 
 fn Lobby.show_board(edit self, edit tx: Tx, id: MatchId, bank: Bank) {
+  claim @is_as_it_was(old self)
+
   @tell(edit tx, @player(id, bank), view.screen(@matches.at(id).game, bank))
 }
 
 fn Lobby.push(edit self, edit tx: Tx, seat: Seat, bend: Cell) {
+  claim succeeds == (old self).may_push(seat, bend)
+  claim if succeeds { @has_pushed(seat.match_id, bend, old self) }
+  claim if fails { @has_same_rows(old self) }
+  claim every other: MatchId { other == seat.match_id or @keeps_game(other, old self) }
+
+  // The game is ended only if it's over once that push has been made.
+  claim before Lobby.end_match(lobby, id) {
+    lobby.matches.get(id) is some(now)
+      and (old @matches).get(id) is some(was)
+      and now.game.follows(was.game, bend)
+      and now.game.verdict() is not none
+  }
+
   edit game = @matches.at_to_edit(seat.match_id).game
   before = copy game.position()
   push = game.play(seat.bank, bend)
@@ -240,12 +291,58 @@ fn Lobby.forfeit(edit self, edit tx: Tx, loser: Seat, reason: Str) {
   @end_match(loser.match_id)
 }
 
+fn Lobby.end_match(edit self, id: MatchId) {
+  claim @has_ended(id, old self)
+
+  for player in [@player(id, :west), @player(id, :east)] {
+    @clients.at_to_edit(player).activity = :browsing
+  }
+
+  @matches.remove(id)
+}
+
+// ## Terms for the claims
+
+// This is none for a client that isn't connected.
+spec fn activity(clients: Table<ClientId, Client>, id: ClientId) -> Activity? {
+  clients.get(id)?.activity
+}
+
+spec fn Lobby.seat_of(self, id: ClientId) -> Seat? {
+  if activity(@clients, id) is some(:playing(seat)) { seat } else { none }
+}
+
+spec fn Lobby.has_seat_in(self, id: ClientId, match_id: MatchId) -> Bool {
+  @matches.get(match_id) is some(held) and (held.west == id or held.east == id)
+}
+
+spec fn Lobby.may_push(self, seat: Seat, bend: Cell) -> Bool {
+  @matches.get(seat.match_id) is some(held)
+    and held.game.turn() == seat.bank
+    and held.game.allows(bend)
+}
+
+spec fn Lobby.keeps_game(self, match_id: MatchId, was: Lobby) -> Bool {
+  identical(@matches.get(match_id), was.matches.get(match_id))
+}
+
+// Whether all that has changed is what clients have been told.
+spec fn Lobby.is_as_it_was(self, was: Lobby) -> Bool {
+  identical(@matches, was.matches)
+    and identical(@waiting, was.waiting)
+    and every id: ClientId { activity(@clients, id) == activity(was.clients, id) }
+}
+
+spec fn Lobby.has_same_rows(self, was: Lobby) -> Bool {
+  identical(@clients, was.clients)
+    and identical(@waiting, was.waiting)
+    and every id: MatchId { @keeps_game(id, was) }
+}
+
 // Whether that game is gone and its players are free, with all else as it was.
 spec fn Lobby.has_ended(self, id: MatchId, was: Lobby) -> Bool {
   not @matches.has(id)
-    and (every other: MatchId {
-      other == id or identical(@matches.get(other), was.matches.get(other))
-    })
+    and (every other: MatchId { other == id or @keeps_game(other, was) })
     and every client: ClientId {
       activity(@clients, client)
         == if was.has_seat_in(client, id) {
@@ -256,12 +353,19 @@ spec fn Lobby.has_ended(self, id: MatchId, was: Lobby) -> Bool {
     }
 }
 
-fn Lobby.end_match(edit self, id: MatchId) {
-  claim @has_ended(id, old self)
+// Whether that game has either ended, or has had just that push and isn't over.
+spec fn Lobby.has_pushed(self, id: MatchId, bend: Cell, was: Lobby) -> Bool {
+  before = was.matches.get(id) else return false
+  now = @matches.get(id) else return true
+  now.game.follows(before.game, bend)
+    and now.game.verdict() is none
+    and (now.west, now.east) == (before.west, before.east)
+}
 
-  for player in [@player(id, :west), @player(id, :east)] {
-    @clients.at_to_edit(player).activity = :browsing
+spec fn Lobby.has_carried_out(self, command: GameCommand, id: MatchId, was: Lobby) -> Bool {
+  match command {
+    :push(bend) => @has_pushed(id, bend, was)
+    :resign => @has_ended(id, was)
+    :preview(_) | :moves | :board => @keeps_game(id, was)
   }
-
-  @matches.remove(id)
 }
