@@ -150,6 +150,14 @@ test "a refused push gets its reason, and changes nothing" {
   })
 }
 
+test "each player sees the board from their own seat" {
+  with_server(() => {
+    start_game("ann", "bob")
+    expect last_line(send("ann", "board\n")).starts_with("Your move, West (push 1 of 24): ")
+    expect last_line(send("bob", "board\n")) == "West to move (push 1 of 24)."
+  })
+}
+
 test "a push off the board is refused" {
   with_server(() => {
     start_game("ann", "bob")
@@ -250,6 +258,14 @@ test "a stranger's bad line closes the connection, and a player's doesn't" {
 
     expect send("ann", "\r\npaly\r\n").starts_with("Refused: that isn't a command")
     expect send("ann", "play\r\n") == "Refused: you're already in a game.\n"
+  })
+}
+
+test "a blank line is ignored, and doesn't count as a command" {
+  with_server(() => {
+    connect(["stranger"])
+    expect send("stranger", "\n  \r\n\t\n") == ""
+    expect write_bytes("stranger", "HELO mail\n", 1s).is_closed()
   })
 }
 

@@ -37,4 +37,6 @@ expect parse("  PLAY  Otter ") == :play("otter")
 expect parse("G5") == parse("push g5")
 expect parse("push g4") fails :no_such_cell
 expect parse("play with me") fails :unknown_command
+expect parse("resign or not") fails :unknown_command
+expect parse("push g5 h6") fails :unknown_command
 expect parse([0xff]) fails :unknown_command
