@@ -36,8 +36,6 @@ fn list_cells() -> List<Cell> {
 
   var cells = List<Cell>()
   for row in 0..rows {
-    invariant every cell: Cell { cells.count_of(cell) == Int(cell.row < row) }
-
     for column in 0..columns {
       invariant every cell: Cell {
         cells.count_of(cell) == Int(cell.row < row or (cell.row == row and cell.column < column))

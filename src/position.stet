@@ -134,17 +134,7 @@ fn abandon(edit features: Map<Cell, Terrain>, stretches: [List<Cell>]) {
     river.is_in_any(stretches, cell) or features.get(cell) == (old features).get(cell)
   }
 
-  for at, stretch in stretches {
-    invariant every i in 0..at {
-      every cell in stretches[i] {
-        features.get(cell) == if stretches[i].size >= 3 { Terrain.lake } else { Terrain.silt }
-      }
-    }
-
-    invariant every cell: Cell {
-      river.is_in_any(stretches, cell) or features.get(cell) == (old features).get(cell)
-    }
-
+  for stretch in stretches {
     cover(edit features, stretch, if is_oxbow(stretch) { :lake } else { :silt })
   }
 }
@@ -167,7 +157,6 @@ pub proof fn an_oxbow_has_one_owner(before: Position, bend: Cell, oxbow: [Cell],
 
   spec push = before.pushed(bend)
   prove before.river.pushed(bend).bypassed.has(oxbow)
-  prove river.is_unbroken(oxbow) and every cell in oxbow { not push.after.river.covers(cell) }
   banks.a_dry_walk_keeps_its_bank(push.after.river, oxbow, at)
 }
 

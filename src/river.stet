@@ -174,7 +174,6 @@ pub fn River.pushed(self, bend: Cell) -> Shift {
   if at == 0 or at == @course.size - 1 { fail CannotPush.fixed_end }
 
   eroded = arc_around(@course[at - 1], bend, @course[at + 1])
-  prove every cell in eroded { not @covers(cell) }
   (river, bypassed) = take_shortcuts(detour(@course, at, eroded))
   Shift { river, eroded, bypassed }
 }
@@ -203,9 +202,11 @@ fn take_shortcuts(path: [Cell]) -> (River, List<List<Cell>>) {
   while at < path.size - 1 {
     invariant 0 <= at < path.size
     invariant course.size >= 1 and course[0] == source and course[course.size - 1] == path[at]
-    invariant every i in 1..course.size { course[i - 1].touches(course[i]) }
-    invariant never_revisits(course) and never_touches(course)
-    invariant every cell in course { path[..at + 1].has(cell) }
+
+    // The course so far is a sound river.
+    invariant is_unbroken(course) and never_revisits(course) and never_touches(course)
+
+    // Every cell that the water has passed is either on that course or bypassed.
     invariant splits_into(path[..at + 1], course, bypassed)
 
     // Nothing downstream can meet the course again, except by carrying on from its end.
@@ -214,7 +215,6 @@ fn take_shortcuts(path: [Cell]) -> (River, List<List<Cell>>) {
     }
 
     next = path.find_last_where(cell => path[at].touches(cell)) else panic("the path is unbroken")
-    prove next > at
     proof one_more_step(path, at, next, course, bypassed)
     if next > at + 1 { bypassed.push(copy path[at + 1..next]) }
     course.push(path[next])
@@ -249,22 +249,10 @@ proof fn one_more_step(path: [Cell], at: Int, next: Int, course: [Cell], stretch
   spec done = path[..at + 1]
   spec skipped = path[at + 1..next]
   prove every cell in skipped { not done.has(cell) and cell != path[next] }
-  prove not done.has(path[next])
-  prove path[..next + 1] == done + skipped + [path[next]]
   prove every cell: Cell {
     path[..next + 1].has(cell) == (done.has(cell) or skipped.has(cell) or cell == path[next])
   }
 
   prove every cell in skipped { not is_in_any(stretches, cell) }
   prove is_unbroken(skipped) and never_revisits(skipped)
-  one_more_stretch(stretches, skipped)
-}
-
-proof fn one_more_stretch(stretches: [List<Cell>], added: [Cell]) {
-  require are_separate_stretches(stretches) and is_unbroken(added) and never_revisits(added)
-  require every cell in added { not is_in_any(stretches, cell) }
-  claim are_separate_stretches(stretches + [added])
-  claim every cell: Cell {
-    is_in_any(stretches + [added], cell) == (is_in_any(stretches, cell) or added.has(cell))
-  }
 }
