@@ -23,6 +23,7 @@ SPEC.md is a brief, so most of the game's detail was decided here. README.md has
 - Case, extra spaces and blank lines don't matter.
 - A line that isn't a command closes the connection if no command has come before it. After that, it's only refused.
 - A line of more than 256 bytes closes the connection, as does one that's still unfinished five minutes after it began.
+- A client that leaves the server's output stuck for a minute, by not reading it, is dropped, and forfeits any game.
 - There's no game clock. A client that's playing or waiting can be silent for any length of time. Any other is dropped 30 minutes after its last line, which may be as soon as its game ends.
 - `play` while waiting replaces the earlier request. After a game, both players can type `play` again.
 - `try` and `moves` work on either player's turn, and the opponent isn't told.

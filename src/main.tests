@@ -248,6 +248,17 @@ test "however a player leaves, the other is told and can play again" {
   })
 }
 
+test "a player who stops reading for a minute forfeits, and doesn't hold up the other" {
+  with_server(() => {
+    start_game("ann", "bob")
+    _ = write_bytes("ann", "rules\n".repeat(200), 0s)
+    wait(50s)
+    expect last_line(send("bob", "board\n")) == "West to move (push 1 of 24)."
+    wait(20s)
+    expect receive("bob") == "Game over: West has left, so East wins.\n"
+  })
+}
+
 test "a stranger's bad line closes the connection, and a player's doesn't" {
   with_server(() => {
     start_game("ann", "bob")
