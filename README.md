@@ -50,18 +50,35 @@ Pushing into your opponent's land wins a little at once. But a loop that's cut o
 A command that isn't allowed gets one line that begins with `Refused:`. Leaving or losing your connection forfeits the game. Games are kept in memory, and end if the server stops.
 
 ## What's proved
-- The river is always one unbroken path from the source to the sea, and never visits a cell twice or rests against itself.
-- A push moves the river off the bend, and onto no new cell except those that touch the bend.
-- Every cell that isn't river is on exactly one bank. Two such cells that touch are on the same bank. The first cell of a row is never East's, and the last is never West's.
-- No position comes up twice in a game, and no game has more than 24 pushes.
-- The banks take turns, and a refused push leaves the game as it was.
-- The two scores add up to the points that are on the board.
+**The river**
+- It's always one unbroken path from the source to the sea, and never visits a cell twice or rests against itself.
+- Every cell that isn't river is on exactly one bank, and no dry walk leads from one bank to the other. The first cell of a row is never East's, and the last is never West's.
+
+**A push**
+- It's legal just when the river turns at that cell, the cell isn't on the board's rim, fewer than 24 pushes have been made, and the position that it leads to is new.
+- It moves the river off the bend, and onto no new cell except the three outside the bend.
+- The bend becomes silt. Every other cell that the water leaves is in just one abandoned stretch, which becomes lake if it has three cells or more, and otherwise silt. A new lake is all on one bank.
+- Any other dry cell keeps what it had, except that silt becomes a farm.
+
+**A game**
+- West goes first, and the banks take turns. Every legal push that's made in turn is accepted, and done as it was asked for. Any other is refused, and leaves the game as it was.
+- No position comes up twice, and the game is over just when no push is legal.
+- Each bank's score is 1 for each cell of land or silt on its side now, 2 for each farm and 3 for each lake. Every cell counts once. The higher score wins, and equal scores are a draw.
+
+**The lobby**
+- Both players of every game are clients that are still in the lobby, and each has that one seat. When a client leaves the lobby, its game ends, and no other does.
+- No command changes or ends a game that its client isn't playing in. In its own game, a client can push only for its own bank, and only a push or a resignation changes that game. A refused command changes nothing.
+
+The proofs are about calls that return, so they don't rule out a panic. They stop at the lobby's edge, and don't cover the connections or any text.
 
 ## What's only tested
-- Which pushes are allowed, where silt, farms and lakes appear, and each bank's own score. Random games are compared with a separate, plain version of the rules.
-- The board's shape and which cells touch, which the proofs build on.
-- Who wins, and all the text that players see.
-- Pairing, forfeits, and that a client can act only from its own seat. Those tests run the server on a simulated network, with clients that act at once.
+- Which shortcut the river takes, and that each loop is abandoned as one stretch and not as several. Random games are compared with a separate, plain version of the rules.
+- The board's shape and which cells touch, which the proofs build on, and the opening's layout.
+- The text that players see. The news of a push, previews, the list of moves, the drawing, the scores and the result are compared with that plain version in random games. The rest, such as the reason for a refusal, has examples.
+- That a line is read as the right command and run for the client that sent it, and that a client leaves the lobby when its connection ends.
+- Who is paired with whom, who is told what, who wins a forfeit, the limits on time and on a line's size, and shutdowns. Those tests run the server on a simulated network, with clients that act at once.
 - The built server plays 200 games at once, beside a client that never reads, and then shuts down cleanly.
 
-That the opening's river is a sound one is checked at run time.
+## What's checked at run time
+- That the opening's river is a sound one.
+- That a client or a game that the lobby looks up is there. If it weren't, that change would be dropped.
