@@ -174,6 +174,10 @@ pub fn River.pushed(self, bend: Cell) -> Shift {
   if at == 0 or at == @course.size - 1 { fail CannotPush.fixed_end }
 
   eroded = arc_around(@course[at - 1], bend, @course[at + 1])
+
+  // They're dry, or the river would already be touching itself at the bend.
+  prove every cell in eroded { not @covers(cell) }
+
   (river, bypassed) = take_shortcuts(detour(@course, at, eroded))
   Shift { river, eroded, bypassed }
 }
