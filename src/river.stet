@@ -178,7 +178,22 @@ pub fn River.pushed(self, bend: Cell) -> Shift {
   // They're dry, or the river would already be touching itself at the bend.
   prove every cell in eroded { not @covers(cell) }
 
-  (river, bypassed) = take_shortcuts(detour(@course, at, eroded))
+  path = detour(@course, at, eroded)
+  (river, bypassed) = take_shortcuts(path)
+
+  // The claims about what's left behind follow from these, and are slow to prove without them.
+  prove every cell: Cell {
+    path.has(cell) == (cell != bend and (@covers(cell) or eroded.has(cell)))
+  }
+
+  prove every cell: Cell {
+    is_in_any(bypassed, cell) == (path.has(cell) and not river.covers(cell))
+  }
+
+  prove every stretch in bypassed {
+    every cell in stretch { is_in_any(bypassed, cell) }
+  }
+
   Shift { river, eroded, bypassed }
 }
 
