@@ -380,6 +380,16 @@ test "a shutdown gives nobody a win, even if one player's commands run out befor
   })
 }
 
+test "a resignation that comes with a shutdown is announced to both players or to neither" {
+  with_server(() => {
+    start_game("ann", "bob")
+    (reply, _) =
+      simulate(only: [], () => tasks.all(() => send("bob", "resign\n"), () => send_sigterm()))
+    (ann, bob) = (receive_rest("ann"), reply + receive_rest("bob"))
+    expect ann.contains("Game over") == bob.contains("Game over")
+  })
+}
+
 test "a player who leaves a line unfinished for five minutes is dropped" {
   with_server(() => {
     start_game("ann", "bob")
