@@ -417,3 +417,34 @@ test "a line is still unfinished if it grows slowly, or if the opponent moves me
     expect receive("ann") == "Game over: East has left, so West wins.\n"
   })
 }
+
+// ## News for a client that's leaving
+
+// The lines that both players get. Only the one who stays is told that the other has left.
+fn shared_news(heard: Str) -> List<Text> {
+  news = heard.lines().filter(line => {
+    ["The game begins", " pushes ", "Game over"].any(words => line.contains(words))
+      and not line.contains("has left")
+  })
+
+  news.map(line => copy line.cut('.').0)
+}
+
+test "both players hear all that happened in a game, however and whenever a connection ends" {
+  set_time_limit(120s)
+  lines = each("h4\nresign\n", "resign\nplay\n", "h4\n")
+  last_words = each("", "play\n", "quit\n", "x".repeat(300))
+  is_shutdown = each(true, false)
+  with_server(() => {
+    start_game("ann", "bob")
+    (ann, bob, _) = simulate(only: [], () => {
+      tasks.all(
+        () => send("ann", lines),
+        () => send("bob", last_words),
+        () => if is_shutdown { send_sigterm() },
+      )
+    })
+
+    expect shared_news(ann + receive("ann")) == shared_news(bob + receive("bob"))
+  })
+}
