@@ -18,6 +18,7 @@ SPEC.md is a brief, so most of the game's detail was decided here. README.md has
 5. Each piece of land, farm and lake scores once, for the bank that it's on now.
 6. Nobody pushes out of turn, in someone else's game or after the end, and a refused push changes nothing.
 7. Nobody is left in a game whose other player has gone.
+8. Both players are sent every push and result from before they left, even if a connection is about to end.
 
 ## Other rules that a player would notice
 - Case, extra spaces and blank lines don't matter.

@@ -82,6 +82,7 @@ pub fn output_added(id: ClientId) -> tasks.Notify { any_output_added.derive(Int(
 pub fn Lobby.has_output(self, id: ClientId) -> Bool { not @clients.at(id).outbox.is_empty() }
 
 pub fn Lobby.take_output(edit self, id: ClientId) -> Text {
+  claim result == (old @clients).get(id)?.outbox
   claim @is_as_it_was(old self)
 
   replace(edit @clients.at_to_edit(id).outbox, "")
@@ -108,9 +109,11 @@ pub fn Lobby.arrive(edit self, edit tx: Tx) -> ClientId {
   id
 }
 
-// This is safe to repeat, as a cleanup has to be. A shutdown ends connections one at a time, and
-// the player whose connection is first hasn't lost.
-pub fn Lobby.depart(edit self, edit tx: Tx, id: ClientId, is_shutdown: Bool = false) {
+// Returns what the client had yet to be sent. This is safe to repeat, as a cleanup has to be. A
+// shutdown ends connections one at a time, and the player whose connection is first hasn't lost.
+pub fn Lobby.depart(edit self, edit tx: Tx, id: ClientId, is_shutdown: Bool = false) -> Text {
+  claim result == ((old @clients).get(id)?.outbox else "")
+
   // The client is gone. So is its game, and no other.
   claim not @clients.has(id)
   claim every match_id: MatchId {
@@ -121,8 +124,10 @@ pub fn Lobby.depart(edit self, edit tx: Tx, id: ClientId, is_shutdown: Bool = fa
     }
   }
 
-  client = @clients.get(id) else return
-  match client.activity {
+  if not @clients.has(id) { return "" }
+
+  unsent = @take_output(id)
+  match @clients.at(id).activity {
     :browsing => {}
     :waiting(_) => @stop_waiting(id)
     :playing(seat) if is_shutdown => @end_match(seat.match_id)
@@ -130,6 +135,7 @@ pub fn Lobby.depart(edit self, edit tx: Tx, id: ClientId, is_shutdown: Bool = fa
   }
 
   @clients.remove(id)
+  unsent
 }
 
 // Whether the client is in a game or waiting for one, and so has a reason to be silent.

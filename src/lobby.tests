@@ -54,7 +54,10 @@ test "nobody is left in a game alone, and nothing is kept once all have gone" (
       :resign => lobby.attempt(id, :in_game(:resign))
       :reconnect | :shut_out => {
         // A cleanup may run again.
-        for _ in 0..2 { lobby.depart(edit tx, id, is_shutdown: action is :shut_out) }
+        for _ in 0..2 {
+          _ = lobby.depart(edit tx, id, is_shutdown: action is :shut_out)
+        }
+
         ids[Int(person)] = lobby.arrive(edit tx)
       }
     }
@@ -62,6 +65,6 @@ test "nobody is left in a game alone, and nothing is kept once all have gone" (
     lobby.expect_consistent()
   }
 
-  for id in ids { lobby.depart(edit tx, id) }
+  for id in ids { _ = lobby.depart(edit tx, id) }
   expect lobby.clients.is_empty() and lobby.waiting.is_empty() and lobby.matches.is_empty()
 }

@@ -26,32 +26,45 @@ pub const options: listener.Options = listener.Options {
 // However the connection ends, even in a panic, this is dropped and the client leaves the lobby.
 unique type Presence { id: ClientId } cleanup depart(id)
 
-fn depart(id: ClientId) {
+fn depart(id: ClientId) -> Text {
   is_shutdown = listener.is_stopping()
   shared_state.change(SharedLobby, (state, tx) => state.depart(edit tx, id, is_shutdown))
 }
 
 pub fn handle_connection(edit connection: listener.Connection) {
   client = Presence { id: shared_state.change(SharedLobby, (state, tx) => state.arrive(edit tx)) }
+  answer_lines(edit connection, client.id) catch reason {
+    see_off(edit connection, client.id)
+    fail reason
+  }
+
+  see_off(edit connection, client.id)
+}
+
+// News can reach a client for as long as it's in the lobby, so it leaves before its last output.
+fn see_off(edit connection: listener.Connection, id: ClientId) {
+  connection.send(depart(id))
+  connection.mark_idle()
+}
+
+fn answer_lines(edit connection: listener.Connection, id: ClientId) {
   var has_sent_command = false
   loop {
-    send_output(edit connection, client.id)
-    line = read_line_or_output(edit connection, client.id) else continue
+    send_output(edit connection, id)
+    line = read_line_or_output(edit connection, id) else continue
     if line.trim().is_empty() { continue }
 
     command = protocol.parse(line) catch e {
-      refuse(client.id, refusals.for_line(e))
+      refuse(id, refusals.for_line(e))
 
       // A stranger may be speaking some other protocol, but a typo mustn't cost a player the game.
-      if has_sent_command { continue } else { break }
+      if has_sent_command { continue } else { return }
     }
 
     has_sent_command = true
-    run(client.id, command)
-    if command is :quit { break }
+    run(id, command)
+    if command is :quit { return }
   }
-
-  send_output(edit connection, client.id)
 }
 
 fn run(id: ClientId, command: Command) {
