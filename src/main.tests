@@ -64,6 +64,22 @@ test "a password pairs only those who give it, and nobody plays themselves" {
   })
 }
 
+test "case, extra spaces and blank lines don't matter in any alphabet" {
+  (word, line) = each(
+    ("выдра", "Play Выдра"),
+    ("éclair", "PLAY ÉCLAIR"),
+    ("caf\u{e9}", "play cafe\u{301}"),
+    ("otter", "play otter\u{a0}"),
+    ("川", "play\u{3000}川"),
+    ("川", "\u{3000}\nplay 川"),
+  )
+  with_server(() => {
+    connect(["ann", "bob"])
+    expect send("ann", "play {word}\n") == waiting
+    expect send("bob", "{line}\n").starts_with("The game begins. You are East.")
+  })
+}
+
 test "clients that ask at once each get one seat" {
   with_server(() => {
     clients = ["ann", "bob", "cy", "di"]
