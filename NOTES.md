@@ -21,7 +21,7 @@ SPEC.md is a brief, so most of the game's detail was decided here. README.md has
 8. Both players are sent every push and result from before they left, even if a connection is about to end.
 
 ## Other rules that a player would notice
-- Case, extra spaces and blank lines don't matter.
+- Case, extra spaces and blank lines don't matter, in any alphabet, though the capital of i is always I. Accents do matter, but not how they're encoded.
 - A line that isn't a command closes the connection if no command has come before it. After that, it's only refused.
 - A line of more than 256 bytes closes the connection, as does one that's still unfinished five minutes after it began.
 - A client that leaves the server's output stuck for a minute, by not reading it, is dropped, and forfeits any game.

@@ -1,4 +1,5 @@
 // Parses a client's line into a command.
+import unicode
 import ./hex { Cell }
 
 pub type Command =
@@ -15,7 +16,7 @@ pub type ParseError = unknown_command | no_such_cell
 // Case and extra spaces don't matter, since people type these lines.
 pub fn parse(line: [u8]) -> Command {
   text = line.utf8() else fail ParseError.unknown_command
-  match text.lower_ascii().words().list() {
+  match unicode.words(unicode.name_key(text)) {
     ["play"] => :play("")
     ["play", password] => :play(password)
     ["push", name] => :in_game(:push(parse_cell(name)))
@@ -34,6 +35,7 @@ pub fn parse(line: [u8]) -> Command {
 fn parse_cell(name: Str) -> Cell { hex.parse_cell(name) else fail ParseError.no_such_cell }
 
 expect parse("  PLAY  Otter ") == :play("otter")
+expect parse("play résumé") != parse("play resume")
 expect parse("G5") == parse("push g5")
 expect parse("push g4") fails :no_such_cell
 expect parse("play with me") fails :unknown_command

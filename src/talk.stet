@@ -2,6 +2,7 @@
 import net
 import shared_state
 import tasks
+import unicode
 import server/listener
 import ./game { Illegal }
 import ./lobby { ClientId, SharedLobby }
@@ -52,7 +53,7 @@ fn answer_lines(edit connection: listener.Connection, id: ClientId) {
   loop {
     send_output(edit connection, id)
     line = read_line_or_output(edit connection, id) else continue
-    if line.trim().is_empty() { continue }
+    if unicode.trim(line.utf8_lossy()).is_empty() { continue }
 
     command = protocol.parse(line) catch e {
       refuse(id, refusals.for_line(e))
