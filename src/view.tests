@@ -131,6 +131,10 @@ fn expect_true_moves(text: Str, before: Board, allowed: [(Spot, Outcome)]) {
     expect words[0] == model.name_of(bend)
     expect words[1].to_int() == outcome.board.score(-1) - before.score(-1)
     expect words[2].to_int() == outcome.board.score(1) - before.score(1)
+    for gain in words[1..3] {
+      expect gain.starts_with("+") == (gain.to_int() is some(n) and n > 0)
+    }
+
     expect words[3..].join(" ") == true_effects(before, outcome).join(", ")
   }
 }

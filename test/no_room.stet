@@ -1,0 +1,47 @@
+// Runs the built server when its port is taken, and when it has no room for another client.
+//
+// It starts in an empty folder, with the program's path in PROGRAM and a free port in PORT.
+import exec
+import net
+import settings
+
+// Half of the memory is for connections, at 128 KB each.
+const memory = "16M"
+const slots = 64
+
+fn expect_reply(client: net.Conn, expected: Str) {
+  var heard = Text()
+  while not heard.contains(expected) {
+    heard.add((client.next() else panic("the server hung up")).utf8_lossy())
+  }
+}
+
+fn main() {
+  program = Env.get("PROGRAM") else panic("PROGRAM isn't set")
+  port = settings.port("PORT") else panic("PORT isn't set")
+  command = exec.any_program(program, ["--listen", "127.0.0.1:{port}"])
+  limit = exec.EnvVar { name: "STET_MEMORY", value: memory }
+  :started(server) = exec.start(command, exec.Start { output: :pipe, settings: [limit] })
+    else panic("the server didn't start")
+  if Exec.stream(server, :output)?.next() is none { panic("the server didn't start") }
+
+  if exec.run(command, timeout: 30s).status is not :exited(1) {
+    panic("a second server on the same port didn't exit with 1")
+  }
+
+  var clients = List<net.Conn>()
+  for number in 0..slots {
+    client = net.connect("127.0.0.1", port)
+    client.add("play {number}\n".bytes)
+    expect_reply(client, "Waiting for an opponent.\n")
+    clients.push(client)
+  }
+
+  late = net.connect("127.0.0.1", port)
+  expect_reply(late, "The server is full. Try again later.\n")
+  if late.next() is not none { panic("the server kept a client that it had no room for") }
+
+  // Nobody who was waiting has lost their place to the newcomer.
+  for number in 0..slots by 2 { clients[number + 1].add("play {number}\n".bytes) }
+  for client in clients { expect_reply(client, "The game begins.") }
+}
