@@ -69,7 +69,7 @@ A command that isn't allowed gets one line that begins with `Refused:`. Leaving 
 - Both players of every game are clients that are still in the lobby, and each has that one seat. When a client leaves the lobby, its game ends, and no other does.
 - No command changes or ends a game that its client isn't playing in. In its own game, a client can push only for its own bank, and only a push or a resignation changes that game. A refused command changes nothing.
 
-The proofs are about calls that return, so they don't rule out a panic. They stop at the lobby's edge, and don't cover the connections or any text.
+Making a push and deciding a game are proved to finish without a panic. The lobby's proofs are about calls that return, so they don't rule one out. They stop at the lobby's edge, and don't cover the connections or any text.
 
 ## What's only tested
 - Which shortcut the river takes, and that each loop is abandoned as one stretch and not as several. Random games are compared with a separate, plain version of the rules.
@@ -81,4 +81,4 @@ The proofs are about calls that return, so they don't rule out a panic. They sto
 
 ## What's checked at run time
 - That the opening's river is a sound one.
-- That a client or a game that the lobby looks up is there. If it weren't, that change would be dropped.
+- That a client or a game that the lobby looks up is there. If it weren't, that change would be dropped, and the connection that asked for it would end.

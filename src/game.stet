@@ -60,6 +60,9 @@ pub spec fn Game.follows(self, earlier: Game, bend: Cell) -> Bool {
 }
 
 pub fn Game.play(edit self, player: Bank, bend: Cell) -> Push {
+  claim never panics
+  claim terminates
+
   // **Turns.** Only the player whose turn it is can push, and then it's the other's turn.
   claim if succeeds { player == old @turn() and @turn() == player.opposite() }
 
@@ -107,6 +110,9 @@ pub fn Game.legal_pushes(self) -> List<Push> {
 
 // Returns none until the game is over.
 pub fn Game.verdict(self) -> Verdict? {
+  claim never panics
+  claim terminates
+
   // **The end.** A game goes on for just as long as there's a legal push.
   claim (result is none) == any cell: Cell { @allows(cell) }
 
