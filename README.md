@@ -67,7 +67,7 @@ A command that isn't allowed gets one line that begins with `Refused:`. Leaving 
 
 **The lobby**
 - Both players of every game are clients that are still in the lobby, and each has that one seat. When a client leaves the lobby, its game ends, and no other does.
-- No command changes or ends a game that its client isn't playing in. In its own game, a client can push only for its own bank, and only a push or a resignation changes that game. A refused command changes nothing.
+- No command changes or ends a game that its client isn't playing in. In its own game, a client can push only for its own bank, and only a push or a resignation changes that game. A push ends it just when no legal push is left. A refused command changes nothing.
 
 Making a push and deciding a game are proved to finish without a panic. The lobby's proofs are about calls that return, so they don't rule one out. They stop at the lobby's edge, and don't cover the connections or any text.
 

@@ -59,6 +59,16 @@ pub spec fn Game.follows(self, earlier: Game, bend: Cell) -> Bool {
     and identical(@history, earlier.history + [push.after])
 }
 
+// Whether that push leaves no legal one.
+pub spec fn Game.is_ended_by(self, bend: Cell) -> Bool {
+  opaque
+  every later: Game {
+    if later.follows(self, bend) {
+      every cell: Cell { not later.allows(cell) }
+    }
+  }
+}
+
 pub fn Game.play(edit self, player: Bank, bend: Cell) -> Push {
   claim never panics
   claim terminates
@@ -70,6 +80,7 @@ pub fn Game.play(edit self, player: Bank, bend: Cell) -> Push {
   claim succeeds == (player == old @turn() and (old self).allows(bend))
   claim if succeeds { identical(result, (old self).position().pushed(bend)) }
   claim if succeeds { @follows(old self, bend) }
+  claim if succeeds and @verdict() is not none { (old self).is_ended_by(bend) }
 
   // A push adds one position to the history, and a refused one changes nothing.
   claim if succeeds { identical(@history, old @history + [result.after]) }

@@ -359,10 +359,10 @@ spec fn Lobby.has_ended(self, id: MatchId, was: Lobby) -> Bool {
     }
 }
 
-// Whether that game has either ended, or has had just that push and isn't over.
+// Whether that game has had just that push and isn't over, or has ended because it was the last.
 spec fn Lobby.has_pushed(self, id: MatchId, bend: Cell, was: Lobby) -> Bool {
   before = was.matches.get(id) else return false
-  now = @matches.get(id) else return true
+  now = @matches.get(id) else return before.game.is_ended_by(bend)
   now.game.follows(before.game, bend)
     and now.game.verdict() is none
     and (now.west, now.east) == (before.west, before.east)
