@@ -44,4 +44,5 @@ fn main() {
   // Nobody who was waiting has lost their place to the newcomer.
   for number in 0..slots by 2 { clients[number + 1].add("play {number}\n".bytes) }
   for client in clients { expect_reply(client, "The game begins.") }
+  _ = take server  // This kills it.
 }
