@@ -67,6 +67,7 @@ A command that isn't allowed gets one line that begins with `Refused:`. Leaving 
 
 **The lobby**
 - Both players of every game are clients that are still in the lobby, and each has that one seat. When a client leaves the lobby, its game ends, and no other does.
+- Any client that isn't playing can ask for a game. It becomes East in a new one with whoever was waiting on the same word, or else waits on that word. Nobody else is moved.
 - No command changes or ends a game that its client isn't playing in. In its own game, a client can push only for its own bank, and only a push or a resignation changes that game. A push ends it just when no legal push is left. A refused command changes nothing.
 
 Making a push and deciding a game are proved to finish without a panic. The lobby's proofs are about calls that return, so they don't rule one out. They stop at the lobby's edge, and don't cover the connections or any text.
@@ -76,7 +77,7 @@ Making a push and deciding a game are proved to finish without a panic. The lobb
 - The board's shape and which cells touch, which the proofs build on, and the opening's layout.
 - The text that players see. The news of a push, previews, the list of moves, the drawing, the scores and the result are compared with that plain version in random games. The rest, such as the reason for a refusal, has examples.
 - That a line is read as the right command and run for the client that sent it, and that a client leaves the lobby when its connection ends.
-- Who is paired with whom, who is told what, who wins a forfeit, the limits on time and on a line's size, and shutdowns. Those tests run the server on a simulated network, with clients that act at once.
+- Which spellings count as the same word, who is told what, who wins a forfeit, the limits on time and on a line's size, and shutdowns. Those tests run the server on a simulated network, with clients that act at once.
 - The built server plays 200 games at once, beside a client that never reads, and then shuts down cleanly.
 
 ## What's checked at run time

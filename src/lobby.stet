@@ -167,6 +167,11 @@ pub fn Lobby.run(edit self, edit tx: Tx, id: ClientId, command: Command) {
     }
   }
 
+  // **Same word.** Any client that isn't playing can ask for a game, and meets no stranger.
+  claim if command is :play(password) {
+    succeeds == (seat is none) and (fails or @has_paired(id, password, old self))
+  }
+
   // A refused command changes nothing, even before its edits are dropped.
   claim if fails { @has_same_rows(old self) }
 
@@ -182,6 +187,7 @@ pub fn Lobby.run(edit self, edit tx: Tx, id: ClientId, command: Command) {
 fn Lobby.find_opponent(edit self, edit tx: Tx, id: ClientId, password: Str) {
   claim fails == ((old self).seat_of(id) is not none)
   claim if fails { identical(self, old self) }
+  claim if succeeds { @has_paired(id, password, old self) }
   claim every match_id: MatchId {
     if old @matches.has(match_id) { @keeps_game(match_id, old self) }
   }
@@ -189,6 +195,7 @@ fn Lobby.find_opponent(edit self, edit tx: Tx, id: ClientId, password: Str) {
   if @clients.at(id).activity is :playing(_) { fail SeatError.already_playing }
   @stop_waiting(id)
   if @waiting.get(password) is some(opponent) {
+    prove opponent != id and (old @waiting).get(password) == opponent
     @stop_waiting(opponent)
     @start_match(edit tx, west: opponent, east: id)
   } else {
@@ -199,6 +206,11 @@ fn Lobby.find_opponent(edit self, edit tx: Tx, id: ClientId, password: Str) {
 }
 
 fn Lobby.stop_waiting(edit self, id: ClientId) {
+  claim every password: Text {
+    @waiting.get(password)
+      == if (old @waiting).get(password) == id { none } else { (old @waiting).get(password) }
+  }
+
   :waiting(password) = @clients.at(id).activity else return
   @waiting.remove(password)
   @clients.at_to_edit(id).activity = :browsing
@@ -233,6 +245,11 @@ fn Lobby.run_in_game(edit self, edit tx: Tx, id: ClientId, command: GameCommand)
 fn Lobby.start_match(edit self, edit tx: Tx, west: ClientId, east: ClientId) {
   proved require west != east
   proved require activity(@clients, west) == :browsing and activity(@clients, east) == :browsing
+  claim @has_new_game(west, east)
+  claim every other: ClientId {
+    other == west or other == east or activity(@clients, other) == activity(old @clients, other)
+  }
+
   claim every other: MatchId {
     if old @matches.has(other) { @keeps_game(other, old self) }
   }
@@ -366,6 +383,22 @@ spec fn Lobby.has_pushed(self, id: MatchId, bend: Cell, was: Lobby) -> Bool {
   now.game.follows(before.game, bend)
     and now.game.verdict() is none
     and (now.west, now.east) == (before.west, before.east)
+}
+
+// Whether the client is playing whoever was waiting on that word, or else is waiting on it, with
+// everyone else as they were.
+spec fn Lobby.has_paired(self, id: ClientId, password: Str, was: Lobby) -> Bool {
+  first = was.waiting.get(password) else id
+  (if first == id { @waiting.get(password) == id } else { @has_new_game(west: first, east: id) })
+    and every other: ClientId {
+      other == id or other == first or activity(@clients, other) == activity(was.clients, other)
+    }
+}
+
+spec fn Lobby.has_new_game(self, west: ClientId, east: ClientId) -> Bool {
+  @matches.get(MatchId(@matches_started)) is some(held)
+    and (held.west, held.east) == (west, east)
+    and held.game.history.size == 1
 }
 
 spec fn Lobby.has_carried_out(self, command: GameCommand, id: MatchId, was: Lobby) -> Bool {
