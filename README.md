@@ -57,6 +57,7 @@ A command that isn't allowed gets one line that begins with `Refused:`. Leaving 
 **A push**
 - It's legal just when the river turns at that cell, the cell isn't on the board's rim, fewer than 24 pushes have been made, and the position that it leads to is new.
 - It moves the river off the bend, and onto no new cell except the three outside the bend.
+- From each cell, the water then goes on to the furthest cell downstream that it touches. All that a shortcut skips is abandoned as one stretch.
 - The bend becomes silt. Every other cell that the water leaves is in just one abandoned stretch, which becomes lake if it has three cells or more, and otherwise silt. A new lake is all on one bank.
 - Any other dry cell keeps what it had, except that silt becomes a farm.
 
@@ -73,8 +74,7 @@ A command that isn't allowed gets one line that begins with `Refused:`. Leaving 
 Making a push and deciding a game are proved to finish without a panic. The lobby's proofs are about calls that return, so they don't rule one out. They stop at the lobby's edge, and don't cover the connections or any text.
 
 ## What's only tested
-- Which shortcut the river takes, and that each loop is abandoned as one stretch and not as several. Random games are compared with a separate, plain version of the rules.
-- The board's shape and which cells touch, which the proofs build on, and the opening's layout.
+- The board's shape and which cells touch, which the proofs build on, and the position that a game starts from. Random games are compared with a separate, plain version of the rules.
 - The text that players see. The news of a push, previews, the list of moves, the drawing, the scores and the result are compared with that plain version in random games. The rest, such as the reason for a refusal, has examples.
 - That a line is read as the right command and run for the client that sent it, and that a client leaves the lobby when its connection ends.
 - Which spellings count as the same word, who is told what, who wins a forfeit, the limits on time and on a line's size, and shutdowns. Those tests run the server on a simulated network, with clients that act at once.

@@ -97,6 +97,34 @@ pub spec fn is_unbroken(path: [Cell]) -> Bool {
   every i in 1..path.size { path[i - 1].touches(path[i]) }
 }
 
+// From each cell, the water goes on to the cell that's furthest downstream of those it touches.
+spec fn takes_longest_cuts(path: [Cell], course: [Cell]) -> Bool {
+  opaque
+  every i in 1..course.size { furthest_touching(path, course[i - 1]) == course[i] }
+}
+
+spec fn furthest_touching(path: [Cell], from: Cell) -> Cell? {
+  path.get(try path.find_last_where(cell => from.touches(cell)))
+}
+
+spec fn are_whole_loops(path: [Cell], course: [Cell], stretches: [List<Cell>]) -> Bool {
+  opaque
+  every stretch in stretches {
+    any from in 0..path.size { is_loop_from(path, course, from, stretch) }
+  }
+}
+
+// A loop is all that lay between two cells that touch, and that are both still river.
+spec fn is_loop_from(path: [Cell], course: [Cell], from: Int, stretch: [Cell]) -> Bool {
+  to = from + stretch.size + 1
+  0 <= from
+    and to < path.size
+    and stretch == path[from + 1..to]
+    and path[from].touches(path[to])
+    and course.has(path[from])
+    and course.has(path[to])
+}
+
 // Returns the three cells around the outside of a bend, from upstream to downstream. They begin
 // opposite the cell after the bend, and end opposite the one before it.
 fn arc_around(before: Cell, bend: Cell, after: Cell) -> [Cell; 3] {
@@ -170,6 +198,13 @@ pub fn River.pushed(self, bend: Cell) -> Shift {
 
   claim if succeeds { are_separate_stretches(result.bypassed) }
 
+  // **Whole loops.** Each shortcut skips all that it can, and what it skips is one stretch.
+  claim if succeeds and @course.find(bend) is some(place) {
+    flow = @course[..place] + result.eroded + @course[place + 1..]
+    takes_longest_cuts(flow, result.river.course)
+      and are_whole_loops(flow, result.river.course, result.bypassed)
+  }
+
   at = @course.find(bend) else fail CannotPush.not_river
   if at == 0 or at == @course.size - 1 { fail CannotPush.fixed_end }
 
@@ -211,11 +246,13 @@ fn detour(course: [Cell], at: Int, arc: [Cell; 3]) -> List<Cell> {
   course[..at] + arc + course[at + 1..]
 }
 
-// From each cell, the water goes on to the cell that's furthest downstream of those it touches.
+// Returns the river that's left of `path`, and the stretches that it leaves out.
 fn take_shortcuts(path: [Cell]) -> (River, List<List<Cell>>) {
   proved require runs_to_sea(path) and never_revisits(path)
   claim every cell in result.0.course { path.has(cell) }
   claim splits_into(path, result.0.course, result.1)
+  claim takes_longest_cuts(path, result.0.course)
+  claim are_whole_loops(path, result.0.course, result.1)
 
   var course: List<Cell> = [source], bypassed = List<List<Cell>>(), at = 0
   while at < path.size - 1 {
@@ -227,6 +264,7 @@ fn take_shortcuts(path: [Cell]) -> (River, List<List<Cell>>) {
 
     // Every cell that the water has passed is either on that course or bypassed.
     invariant splits_into(path[..at + 1], course, bypassed)
+    invariant takes_longest_cuts(path, course) and are_whole_loops(path, course, bypassed)
 
     // Nothing downstream can meet the course again, except by carrying on from its end.
     invariant every i in 0..course.size - 1 {
@@ -235,6 +273,8 @@ fn take_shortcuts(path: [Cell]) -> (River, List<List<Cell>>) {
 
     next = path.find_last_where(cell => path[at].touches(cell)) else panic("the path is unbroken")
     proof one_more_step(path, at, next, course, bypassed)
+    proof one_more_cut(path, course, path[next])
+    proof one_more_loop(path, at, next, course, bypassed)
     if next > at + 1 { bypassed.push(copy path[at + 1..next]) }
     course.push(path[next])
     at = next
@@ -274,4 +314,25 @@ proof fn one_more_step(path: [Cell], at: Int, next: Int, course: [Cell], stretch
 
   prove every cell in skipped { not is_in_any(stretches, cell) }
   prove is_unbroken(skipped) and never_revisits(skipped)
+}
+
+// ## Why each loop is cut off whole
+
+proof fn one_more_cut(path: [Cell], course: [Cell], next: Cell) {
+  require course.size >= 1 and furthest_touching(path, course[course.size - 1]) == next
+  require takes_longest_cuts(path, course)
+  claim takes_longest_cuts(path, course + [next])
+}
+
+proof fn one_more_loop(path: [Cell], at: Int, next: Int, course: [Cell], stretches: [List<Cell>]) {
+  require 0 <= at < next < path.size and path[at].touches(path[next]) and course.has(path[at])
+  require are_whole_loops(path, course, stretches)
+  claim are_whole_loops(
+    path,
+    course + [path[next]],
+    if next > at + 1 { stretches + [path[at + 1..next]] } else { stretches },
+  )
+
+  prove are_whole_loops(path, course + [path[next]], stretches)
+  prove is_loop_from(path, course + [path[next]], at, path[at + 1..next])
 }
