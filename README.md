@@ -52,7 +52,7 @@ A command that isn't allowed gets one line that begins with `Refused:`. Leaving 
 ## What's proved
 **The river**
 - It's always one unbroken path from the source to the sea, and never visits a cell twice or rests against itself.
-- Every cell that isn't river is on exactly one bank, and no dry walk leads from one bank to the other. The first cell of a row is never East's, and the last is never West's.
+- Every cell that isn't river is on exactly one bank, and no dry walk leads from one bank to the other. Every dry cell on the western half of the rim is West's, and on the eastern half East's.
 
 **A push**
 - It's legal just when the river turns at that cell, the cell isn't on the board's rim, fewer than 24 pushes have been made, and the position that it leads to is new.

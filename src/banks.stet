@@ -75,6 +75,16 @@ pub proof fn each_bank_keeps_its_edge(river: River, cell: Cell) {
   if not river.covers(cell) { crossings_at_edges(river.course, cell) }
 }
 
+// **Own rim.** Each bank has its half of the rim, even where the river closes off a pocket.
+pub proof fn each_bank_keeps_its_rim(water: River, cell: Cell) {
+  require cell.is_on_rim() and not water.covers(cell)
+  claim bank_of(water, cell)
+    == if cell.column < river.source.column { Bank.west } else { Bank.east }
+
+  crossings_at_edges(water.course, cell)
+  crossings_at_ends(water.course, cell)
+}
+
 spec fn is_east(course: [Cell], cell: Cell) -> Bool {
   crosses_oddly(course, cell) != is_due_west(river.mouth, cell)
 }
@@ -111,4 +121,17 @@ proof fn crossings_at_edges(path: [Cell], cell: Cell) {
   }
 
   if path.size > 1 { crossings_at_edges(path[..path.size - 1], cell) }
+}
+
+// A path crosses the walk to a cell of the first row to get past it, and never one to the last row.
+proof fn crossings_at_ends(path: [Cell], cell: Cell) {
+  require passes_by(path, cell)
+  claim if cell.row == 0 {
+    crosses_oddly(path, cell)
+      == (is_due_west(path[0], cell) != is_due_west(path[path.size - 1], cell))
+  }
+
+  claim if cell.row == hex.rows - 1 { not crosses_oddly(path, cell) }
+
+  if path.size > 1 { crossings_at_ends(path[..path.size - 1], cell) }
 }
