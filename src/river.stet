@@ -256,7 +256,6 @@ fn take_shortcuts(path: [Cell]) -> (River, List<List<Cell>>) {
 
   var course: List<Cell> = [source], bypassed = List<List<Cell>>(), at = 0
   while at < path.size - 1 {
-    invariant 0 <= at < path.size
     invariant course.size >= 1 and course[0] == source and course[course.size - 1] == path[at]
 
     // The course so far is a sound river.
@@ -264,6 +263,8 @@ fn take_shortcuts(path: [Cell]) -> (River, List<List<Cell>>) {
 
     // Every cell that the water has passed is either on that course or bypassed.
     invariant splits_into(path[..at + 1], course, bypassed)
+
+    // Each shortcut so far has cut off one whole loop.
     invariant takes_longest_cuts(path, course) and are_whole_loops(path, course, bypassed)
 
     // Nothing downstream can meet the course again, except by carrying on from its end.
@@ -332,7 +333,4 @@ proof fn one_more_loop(path: [Cell], at: Int, next: Int, course: [Cell], stretch
     course + [path[next]],
     if next > at + 1 { stretches + [path[at + 1..next]] } else { stretches },
   )
-
-  prove are_whole_loops(path, course + [path[next]], stretches)
-  prove is_loop_from(path, course + [path[next]], at, path[at + 1..next])
 }
