@@ -22,10 +22,10 @@ SPEC.md is a brief, so most of the game's detail was decided here. README.md has
 
 ## Other rules that a player would notice
 - Case, extra spaces and blank lines don't matter, in any alphabet, though the capital of i is always I. Accents do matter, but not how they're encoded.
-- A line that isn't a command closes the connection if no command has come before it. After that, it's only refused.
+- A line that isn't a command, or whose cell doesn't exist, closes the connection if no command has come before it. After that, it's only refused.
 - A line of more than 256 bytes closes the connection, as does one that's still unfinished five minutes after it began.
 - A client that leaves the server's output stuck for a minute, by not reading it, is dropped, and forfeits any game.
-- There's no game clock. A client that's playing or waiting can be silent for any length of time. Any other is dropped 30 minutes after its last line, which may be as soon as its game ends.
+- There's no game clock. A client that's playing or waiting can be silent for any length of time. Any other is dropped 30 minutes after its last line, which may be as soon as its game ends. A line that it has begun by then still gets its five minutes.
 - `play` while waiting replaces the earlier request. After a game, both players can type `play` again.
 - `try` and `moves` work on either player's turn, and the opponent isn't told.
-- At a shutdown, clients are told so, and unfinished games have no result. Commands that have already arrived are still answered, but a game ends as soon as either player's connection does.
+- At a shutdown, clients are told so, and unfinished games have no result. Commands that have already arrived are still answered, as far as a limit of four seconds allows, but a game ends as soon as either player's connection does.

@@ -322,6 +322,16 @@ test "a client without a seat is dropped 30 minutes after its last line" {
   })
 }
 
+test "a line that's begun before the 30 minutes are up gets its five minutes" {
+  with_server(() => {
+    connect(["ann"])
+    wait(29m, jumps: 10)
+    expect send("ann", "pl") == ""
+    wait(4m)
+    expect send("ann", "ay\n") == waiting
+  })
+}
+
 test "a silent player's 30 minutes run from their last line, and not from the end of the game" {
   with_server(() => {
     start_game("ann", "bob")
@@ -358,6 +368,19 @@ test "a shutdown tells the players, and doesn't wait for them" {
     expect since.exit_codes() == [0]
     expect checkpoint().at - since.at < 1000
     for player in ["ann", "bob"] { expect receive(player) == "The server is shutting down.\n" }
+  })
+}
+
+test "a client that doesn't read or doesn't finish its line holds up a shutdown for under 4 s" {
+  with_server(() => {
+    start_game("ann", "bob")
+    _ = write_bytes("ann", each("pu", "rules\n".repeat(200)), 0s)
+    wait(1s)
+    since = checkpoint()
+    send_sigterm()
+    expect since.exit_codes() == [0]
+    expect checkpoint().at - since.at < 4000
+    expect receive("bob") == "The server is shutting down.\n"
   })
 }
 
