@@ -80,6 +80,18 @@ test "case, extra spaces and blank lines don't matter in any alphabet" {
   })
 }
 
+test "a waiting client keeps its place while others come, push and go" {
+  with_server(() => {
+    connect(["cy"])
+    expect send("cy", "play otter\n") == waiting
+    start_game("ann", "bob")
+    _ = take_turns("s9")
+    expect send("ann", "quit\n") == "Goodbye.\n"
+    expect send("bob", "play otter\n").contains("You are East.")
+    expect receive("cy").starts_with("The game begins. You are West.")
+  })
+}
+
 test "clients that ask at once each get one seat" {
   with_server(() => {
     clients = ["ann", "bob", "cy", "di"]
