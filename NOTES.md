@@ -9,6 +9,9 @@ SPEC.md is a brief, so most of the game's detail was decided here. README.md has
 - **When does a game end?** After twelve pushes each, or sooner if no bend can be pushed.
 - **What is a position?** All that's on the board: the river, silt, farms and lakes. Whose turn it is doesn't count.
 - **Should a game outlive a connection, or the server?** Today it doesn't. There are no accounts, and nothing is saved.
+- **Should there be a game clock?** There's none, so a player who is losing can stall forever, and the other can only get out by losing. Likewise, clients that type `play` and go silent keep their places on a full server. A clock would end both, and also slow games between friends.
+- **Should the 30 minutes of silence start again when a game ends?** They don't, so someone who has waited that long for a slow opponent is disconnected right after the result.
+- **Should a player who stops reading forfeit?** They do, once their output has been stuck for a minute. With no limit, they could keep their seat as a silent player does.
 
 ## What must always hold
 1. The river is one unbroken path from the source to the sea, and never visits a cell twice.
@@ -18,7 +21,7 @@ SPEC.md is a brief, so most of the game's detail was decided here. README.md has
 5. Each piece of land, farm and lake scores once, for the bank that it's on now.
 6. Nobody pushes out of turn, in someone else's game or after the end, and a refused push changes nothing.
 7. Nobody is left in a game whose other player has gone.
-8. Both players are sent every push and result from before they left, even if a connection is about to end.
+8. A player who is still reading hears of every push and result from before they left, even if their connection is about to end.
 
 ## Other rules that a player would notice
 - Case, extra spaces and blank lines don't matter, in any alphabet, though the capital of i is always I. Accents do matter, but not how they're encoded.

@@ -67,18 +67,18 @@ A command that isn't allowed gets one line that begins with `Refused:`. Leaving 
 - Each bank's score is 1 for each cell of land or silt on its side now, 2 for each farm and 3 for each lake. Every cell counts once. The higher score wins, and equal scores are a draw.
 
 **The lobby**
-- Both players of every game are clients that are still in the lobby, and each has that one seat. When a client leaves the lobby, its game ends, and no other does.
+- Both players of every game are clients that are still in the lobby, and each has that one seat. When a client leaves the lobby, its game ends, and no other does. The lobby hands back all that it had yet to be sent.
 - Any client that isn't playing can ask for a game. It becomes East in a new one with whoever was waiting on the same word, or else waits on that word. Nobody else is moved.
 - No command changes or ends a game that its client isn't playing in. In its own game, a client can push only for its own bank, and only a push or a resignation changes that game. A push ends it just when no legal push is left. A refused command changes nothing.
 
-Making a push and deciding a game are proved to finish without a panic. The lobby's proofs are about calls that return, so they don't rule one out. They stop at the lobby's edge, and don't cover the connections or any text.
+The game's rules are proved to make a push and reach a verdict without a panic or a hang. The lobby's proofs are about calls that return, so they don't rule those out. The proofs stop at the lobby's edge, and don't cover the connections or any text.
 
 ## What's only tested
 - The board's shape and which cells touch, which the proofs build on, and the position that a game starts from. Random games are compared with a separate, plain version of the rules.
 - The text that players see. The news of a push, previews, the list of moves, the drawing, the scores and the result are compared with that plain version in random games. The rest, such as the reason for a refusal, has examples.
-- That a line is read as the right command and run for the client that sent it, and that a client leaves the lobby when its connection ends.
-- Which spellings count as the same word, who is told what, who wins a forfeit, the limits on time and on a line's size, and shutdowns. Those tests run the server on a simulated network, with clients that act at once.
-- The built server plays 200 games at once, beside a client that never reads, and then shuts down cleanly.
+- That a line is read as the right command and run for the client that sent it, and that when a connection ends, its client leaves the lobby and is sent the rest of its news.
+- Which spellings count as the same word, that a waiting client keeps its place while others come, go and push, who is told what, who wins a forfeit, the limits on time and on a line's size, and shutdowns. Those tests run the server on a simulated network, with clients that act at once.
+- The built server plays 200 games at once, beside a client that never reads, and then shuts down cleanly. It turns a newcomer away when it's full, and exits with 1 if its port is taken.
 
 ## What's checked at run time
 - That the opening's river is a sound one.
