@@ -1,6 +1,8 @@
 // These tests run the real main on a simulated network and clock.
 import tasks
-import server/scenarios { checkpoint, close, send_sigterm, wait, write_bytes, write_bytes_until }
+import server/scenarios {
+  Checkpoint, checkpoint, close, send_sigterm, wait, write_bytes, write_bytes_until,
+}
 
 with scenarios
 
@@ -497,5 +499,96 @@ test "both players hear all that happened in a game, however and whenever a conn
     })
 
     expect shared_news(ann + receive("ann")) == shared_news(bob + receive("bob"))
+  })
+}
+
+// ## The time for a push
+
+const warning = "One minute left for your push.\n"
+const west_is_late = "Game over: West has run out of time, so East wins.\n"
+const east_is_late = "Game over: East has run out of time, so West wins.\n"
+
+// Like `send`, but quick enough for a test of timing.
+fn send_briefly(client: Str, text: Str) -> Text {
+  write_bytes(client, text, 10ms).bytes().utf8_lossy()
+}
+
+// What Ann and Bob have been sent.
+fn news() -> (Text, Text) { (send_briefly("ann", ""), send_briefly("bob", "")) }
+
+fn wait_until(start: Checkpoint, elapsed: Duration) {
+  wait(elapsed - Duration.from_ms(checkpoint().at - start.at), jumps: 4)
+}
+
+// Ann and Bob are sent nothing until that time, and then just that.
+fn expect_news_at(start: Checkpoint, elapsed: Duration, ann: Str, bob: Str) {
+  wait_until(start, elapsed - 300ms)
+  expect news() == ("", "")
+  wait_until(start, elapsed + 10ms)
+  expect news() == (ann, bob)
+}
+
+// Ann becomes West and Bob East, and both are told `limit`. Returns when their game began.
+fn start_clock(request: Str, limit: Str) -> Checkpoint {
+  expect send("ann", "{request}\n") == waiting
+  start = checkpoint()
+  told = "You have {limit} for each push.\n"
+  expect send("bob", "{request}\n").starts_with("The game begins. You are East.\n{told}")
+  expect receive("ann").starts_with("The game begins. You are West.\n{told}")
+  start
+}
+
+fn look_without_pushing(client: Str) {
+  heard = send(client, "board\nmoves\ntry l4\na7\n")
+  expect heard.ends_with("That was only a preview.\nRefused: the river doesn't run there.\n")
+}
+
+test "a player who only looks at the board loses after 10 minutes, and both can play again" {
+  with_server(() => {
+    connect(["ann", "bob"])
+    start = start_clock("play", "10 minutes")
+    wait_until(start, 5m)
+    look_without_pushing("ann")
+    expect_news_at(start, 9m, ann: warning, bob: "")
+    wait_until(start, 9m + 30s)
+    look_without_pushing("ann")
+    expect_news_at(start, 10m, ann: west_is_late, bob: west_is_late)
+    expect send("ann", "l4\n") == "Refused: you aren't in a game.\n"
+
+    restart = start_clock("play", "10 minutes")
+    expect_news_at(restart, 9m, ann: warning, bob: "")
+    expect_news_at(restart, 10m, ann: west_is_late, bob: west_is_late)
+  })
+}
+
+test "a push stops its player's time, and starts the other's" {
+  with_server(() => {
+    connect(["ann", "bob"])
+    start = start_clock("play", "10 minutes")
+    wait_until(start, 9m + 50s)
+    expect send("ann", "l4\n").starts_with("{warning}West pushes l4.\n")
+    expect receive("bob").starts_with("West pushes l4.\n")
+    expect_news_at(start, 18m + 50s, ann: "", bob: warning)
+    expect_news_at(start, 19m + 50s, ann: east_is_late, bob: east_is_late)
+  })
+}
+
+test "a game that's begun with a word has 24 hours for each push" {
+  with_server(() => {
+    connect(["ann", "bob"])
+    start = start_clock("play otter", "24 hours")
+    expect_news_at(start, 23h + 59m, ann: warning, bob: "")
+    wait_until(start, 24h - 300ms)
+    expect news() == ("", "")
+    wait_until(start, 24h + 10ms)
+    for player in ["ann", "bob"] { expect receive(player).starts_with(west_is_late) }
+  })
+}
+
+test "the rules give the time for a push" {
+  with_server(() => {
+    connect(["ann"])
+    rules = send("ann", "rules\n")
+    expect rules.contains("10 minutes for each push") and rules.contains("24 hours")
   })
 }
