@@ -107,6 +107,9 @@ test "clients that ask at once each get one seat" {
 
 // ## Playing
 
+const whole_game =
+  "h4 r10 l12 j4 i7 g7 m11 o11 n10 l10 k11 f8 j12 h6 n2 i7 p2 h8 g9 h12 g11 r2 i11 e9"
+
 fn last_line(text: Str) -> Str { text.lines().last() else "" }
 
 // Ann is West, and Bob is East. Returns what each was sent about the last push.
@@ -130,9 +133,7 @@ fn take_turns(bends: Str) -> (Text, Text) {
 test "both players see a whole game, and can then play again" {
   with_server(() => {
     start_game("ann", "bob")
-    (ann, bob) = take_turns(
-      "h4 r10 l12 j4 i7 g7 m11 o11 n10 l10 k11 f8 j12 h6 n2 i7 p2 h8 g9 h12 g11 r2 i11 e9"
-    )
+    (ann, bob) = take_turns(whole_game)
     expect ann == bob and last_line(ann) == "Game over: East wins, 105 to 62."
     expect send("ann", "push n2\n") == "Refused: you aren't in a game.\n"
     expect send("bob", "play\n") == waiting
@@ -590,5 +591,119 @@ test "the rules give the time for a push" {
     connect(["ann"])
     rules = send("ann", "rules\n")
     expect rules.contains("10 minutes for each push") and rules.contains("24 hours")
+  })
+}
+
+// A line, and how much of the time that's left goes by before it's typed.
+data Typing { is_west: Bool, line: Line, percent: Percent }
+
+type Percent = Int where 0 <= it <= 100
+
+// A `push` is the next one of `whole_game`, which is refused if it's out of turn.
+table Line | typed: Str {
+  push     | ""
+  bad_push | "a7"
+  preview  | "try l12"
+  moves    | "moves"
+  board    | "board"
+  play     | "play"
+  rules    | "rules"
+  typo     | "paly"
+  blank    | " "
+}
+
+test "whatever is typed, each turn has its whole time and no more, and one warning" (
+  has_word: Bool,
+  typings: List<Typing>,
+) {
+  set_time_limit(120s)
+  (request, limit) = if has_word { ("play otter\n", 24h) } else { ("play\n", 10m) }
+  bends = whole_game.words().list()
+  with_server(() => {
+    connect(["ann", "bob"])
+    _ = send("ann", request)
+    var start = checkpoint(), pushes = 0, seconds = 0, heard = [Text(), Text()]
+    _ = send_briefly("bob", request)
+
+    for typing in typings.first_items(bends.size - 1) {
+      // Lines come a whole number of seconds into the turn, and then a half, so there are no ties.
+      left = limit.seconds() - 1 - seconds
+      if left == 0 { break }
+      seconds += max(1, left * typing.percent / 100)
+      wait_until(start, seconds * 1s + 500ms)
+      (typist, mover) = (if typing.is_west { 0 } else { 1 }, pushes % 2)
+      line = if typing.line is :push { bends[pushes] } else { typing.line.typed }
+      typed_at = checkpoint()
+      heard[typist].add(send_briefly(["ann", "bob"][typist], "{line}\n"))
+      heard[1 - typist].add(send_briefly(["ann", "bob"][1 - typist], ""))
+
+      expect not heard.any(text => text.contains("Game over"))
+      expect heard[mover].count(warning) == Int(seconds * 1s >= limit - 1m)
+      expect heard[1 - mover].count(warning) == 0
+      if typing.line is :push and typist == mover {
+        expect heard.all(text => text.contains(" pushes {line}.\n"))
+        (start, pushes, seconds, heard) = (typed_at, pushes + 1, 0, [Text(), Text()])
+      }
+    }
+
+    wait_until(start, limit - 100ms)
+    expect send_briefly(["bob", "ann"][pushes % 2], "") == ""
+    wait_until(start, limit + 10ms)
+    (ann, bob) = news()
+    for player, text in [heard[0] + ann, heard[1] + bob] {
+      expect text.count("Game over") == 1
+        and text.contains([west_is_late, east_is_late][pushes % 2])
+      expect text.count(warning) == Int(player == pushes % 2)
+    }
+  })
+}
+
+test "a player can't hold up the clock by not reading, or by not finishing a line" {
+  flood = "rules\n".repeat(200)
+  with_server(() => {
+    start = checkpoint()
+    start_game("ann", "bob")
+    wait_until(start, 9m + 30s)
+    _ = write_bytes("ann", each(flood, "l"), 0s)
+    wait_until(start, 10m + 1s)
+    expect send_briefly("bob", "") == west_is_late
+
+    ann = send("ann", "4\n")
+    expect ann.count(west_is_late) == 1 and not ann.contains(" pushes ")
+  })
+}
+
+test "a push that waits behind unread output doesn't count after the limit, even if neither reads" {
+  flood = "rules\n".repeat(200)
+  with_server(() => {
+    start = checkpoint()
+    start_game("ann", "bob")
+    wait_until(start, 9m + 30s)
+    _ = write_bytes("ann", flood + "l4\n", 0s)
+    _ = write_bytes("bob", flood, 0s)
+    wait_until(start, 10m + 5s)
+    expect receive("ann").ends_with("Refused: you aren't in a game.\n")
+    expect receive("bob").count(west_is_late) == 1
+  })
+}
+
+test "whatever comes just as the time runs out, both hear the same, and at most one result" {
+  set_time_limit(120s)
+  (typist, line) = each(("ann", "l4\n"), ("ann", "resign\n"), ("bob", "resign\n"))
+  offset = each(-1ms, 0ms, 1ms)
+  with_server(() => {
+    connect(["ann", "bob"])
+    _ = send("ann", "play\n")
+    start = checkpoint()
+    _ = (send("bob", "play\n"), receive("ann"))
+    wait_until(start, 10m + offset)
+    heard = simulate(only: [], () => tasks.map(["ann", "bob"], name => {
+      send(name, if name == typist { line } else { "" }) + receive(name)
+    }))
+
+    expect shared_news(heard[0]) == shared_news(heard[1]) and shared_news(heard[0]).size == 1
+    expect heard.any(text => text.contains("Refused: ")) == heard[0].contains(west_is_late)
+    wait(2m)
+    expect news() == ("", "")
   })
 }
