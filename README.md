@@ -31,6 +31,7 @@ Each player connects with a line-by-line client, such as nc or telnet, and types
 - The cell that it left is silt. Silt becomes a farm if the next push leaves it dry.
 - When the river touches itself, it takes the shortcut. An abandoned loop of three cells or more becomes an oxbow lake, and a shorter one becomes silt. Whatever is now on the other side of the river changes hands.
 - You can't move the river's ends, push it off the board or recreate an earlier position.
+- You have 10 minutes for each push, or 24 hours in a game begun with a word. The time starts when your turn does, only an accepted push stops it, and none is carried over. You're warned with a minute left, and you lose if it runs out.
 - The game ends after 24 pushes, or when no bend can be pushed. Each cell of land or silt scores 1, a farm 2 and a lake 3. The higher score wins, and equal scores are a draw.
 
 Pushing into your opponent's land wins a little at once. But a loop that's cut off goes to the bank that it was bulging into, with the farms inside it.
@@ -39,7 +40,7 @@ Pushing into your opponent's land wins a little at once. But a loop that's cut o
 | Type | To |
 |-|-|
 | `play` | play the next person who asks |
-| `play otter` | play the next person who gives the same word |
+| `play otter` | play the next person who gives the same word, with 24 hours for each push |
 | `push g5`, or `g5` | push a bend |
 | `try g5` | see what that push would do |
 | `moves` | list every legal push, and what it would score |

@@ -8,6 +8,7 @@ import ./hex { Cell }
 import ./manual
 import ./protocol { Command, GameCommand }
 import ./refusals { SeatError }
+import ./turn_clock { TurnClock }
 import ./view
 
 pub shared port SharedLobby = SharedState<Lobby>
@@ -15,8 +16,8 @@ pub shared port SharedLobby = SharedState<Lobby>
 pub type ClientId = distinct Int
 type MatchId = distinct Int
 
-// A game in progress, and its players.
-data Match { game: Game, west: ClientId, east: ClientId }
+// A game in progress, its players, and the clock of the one whose turn it is.
+data Match { game: Game, west: ClientId, east: ClientId, clock: TurnClock }
 
 fn Match.player(self, bank: Bank) -> ClientId {
   if bank is :west { @west } else { @east }
@@ -144,7 +145,7 @@ pub fn Lobby.is_seated(self, id: ClientId) -> Bool { @clients.at(id).activity is
 // ## Commands
 
 // If this fails, the command is refused, and `shared_state.change` drops its edits.
-pub fn Lobby.run(edit self, edit tx: Tx, id: ClientId, command: Command) {
+pub fn Lobby.run(edit self, edit tx: Tx, id: ClientId, command: Command, now: MonotonicTime) {
   // **Own game.** A client can't change or end a game that it isn't playing in.
   claim every match_id: MatchId {
     if old @matches.has(match_id) and not (old self).has_seat_in(id, match_id) {
@@ -176,15 +177,15 @@ pub fn Lobby.run(edit self, edit tx: Tx, id: ClientId, command: Command) {
   claim if fails { @has_same_rows(old self) }
 
   match command {
-    :play(password) => @find_opponent(edit tx, id, password)
-    :in_game(game_command) => @run_in_game(edit tx, id, game_command)
+    :play(password) => @find_opponent(edit tx, id, password, now)
+    :in_game(game_command) => @run_in_game(edit tx, id, game_command, now)
     :rules => @tell(edit tx, id, manual.rules)
     :help => @tell(edit tx, id, manual.help)
     :quit => @tell(edit tx, id, "Goodbye.")
   }
 }
 
-fn Lobby.find_opponent(edit self, edit tx: Tx, id: ClientId, password: Str) {
+fn Lobby.find_opponent(edit self, edit tx: Tx, id: ClientId, password: Str, now: MonotonicTime) {
   claim fails == ((old self).seat_of(id) is not none)
   claim if fails { identical(self, old self) }
   claim if succeeds { @has_paired(id, password, old self) }
@@ -197,7 +198,8 @@ fn Lobby.find_opponent(edit self, edit tx: Tx, id: ClientId, password: Str) {
   if @waiting.get(password) is some(opponent) {
     prove opponent != id and (old @waiting).get(password) == opponent
     @stop_waiting(opponent)
-    @start_match(edit tx, west: opponent, east: id)
+    clock = TurnClock { pace: turn_clock.pace_for(password), started: now }
+    @start_match(edit tx, west: opponent, east: id, clock)
   } else {
     @waiting.put(password, id)
     @clients.at_to_edit(id).activity = :waiting(password)
@@ -217,7 +219,13 @@ fn Lobby.stop_waiting(edit self, id: ClientId) {
 }
 
 // A command never names a game or a bank, so a client can only act from its own seat.
-fn Lobby.run_in_game(edit self, edit tx: Tx, id: ClientId, command: GameCommand) {
+fn Lobby.run_in_game(
+  edit self,
+  edit tx: Tx,
+  id: ClientId,
+  command: GameCommand,
+  now: MonotonicTime,
+) {
   spec own = (old self).seat_of(id)
   claim if command is :push(bend) {
     succeeds == (own is some(seat) and (old self).may_push(seat, bend))
@@ -232,7 +240,7 @@ fn Lobby.run_in_game(edit self, edit tx: Tx, id: ClientId, command: GameCommand)
 
   :playing(seat) = @clients.at(id).activity else fail SeatError.not_playing
   match command {
-    :push(bend) => @push(edit tx, seat, bend)
+    :push(bend) => @push(edit tx, seat, bend, now)
     :preview(bend) => @tell(edit tx, id, view.preview(@matches.at(seat.match_id).game, bend))
     :moves => @tell(edit tx, id, view.moves(@matches.at(seat.match_id).game))
     :board => @show_board(edit tx, seat.match_id, seat.bank)
@@ -242,7 +250,7 @@ fn Lobby.run_in_game(edit self, edit tx: Tx, id: ClientId, command: GameCommand)
 
 // ## Matches
 
-fn Lobby.start_match(edit self, edit tx: Tx, west: ClientId, east: ClientId) {
+fn Lobby.start_match(edit self, edit tx: Tx, west: ClientId, east: ClientId, clock: TurnClock) {
   proved require west != east
   proved require activity(@clients, west) == :browsing and activity(@clients, east) == :browsing
   claim @has_new_game(west, east)
@@ -256,15 +264,12 @@ fn Lobby.start_match(edit self, edit tx: Tx, west: ClientId, east: ClientId) {
 
   @matches_started += 1
   id = MatchId(@matches_started)
-  @matches.put(id, Match { game: Game(), west, east })
+  @matches.put(id, Match { game: Game(), west, east, clock })
   @clients.at_to_edit(west).activity = :playing(Seat { match_id: id, bank: :west })
   @clients.at_to_edit(east).activity = :playing(Seat { match_id: id, bank: :east })
+  tx.wake_all(turn_started(west))
   for bank in Bank.all {
-    @tell(
-      edit tx,
-      @player(id, bank),
-      "The game begins. You are {bank.title}.\n{manual.how_to_push}",
-    )
+    @tell(edit tx, @player(id, bank), manual.game_begins(bank, clock.pace))
     @show_board(edit tx, id, bank)
   }
 }
@@ -283,7 +288,7 @@ fn Lobby.show_board(edit self, edit tx: Tx, id: MatchId, bank: Bank) {
   @tell(edit tx, @player(id, bank), view.screen(@matches.at(id).game, bank))
 }
 
-fn Lobby.push(edit self, edit tx: Tx, seat: Seat, bend: Cell) {
+fn Lobby.push(edit self, edit tx: Tx, seat: Seat, bend: Cell, now: MonotonicTime) {
   claim succeeds == (old self).may_push(seat, bend)
   claim if succeeds { @has_pushed(seat.match_id, bend, old self) }
   claim if fails { @has_same_rows(old self) }
@@ -291,16 +296,18 @@ fn Lobby.push(edit self, edit tx: Tx, seat: Seat, bend: Cell) {
 
   // The game is ended only if it's over once that push has been made.
   claim before Lobby.end_match(lobby, id) {
-    lobby.matches.get(id) is some(now)
+    lobby.matches.get(id) is some(held)
       and (old @matches).get(id) is some(was)
-      and now.game.follows(was.game, bend)
-      and now.game.verdict() is not none
+      and held.game.follows(was.game, bend)
+      and held.game.verdict() is not none
   }
 
-  edit game = @matches.at_to_edit(seat.match_id).game
-  before = copy game.position()
-  push = game.play(seat.bank, bend)
-  is_over = game.verdict() is not none
+  edit held = @matches.at_to_edit(seat.match_id)
+  before = copy held.game.position()
+  push = held.game.play(seat.bank, bend)
+  is_over = held.game.verdict() is not none
+  held.clock = TurnClock { pace: held.clock.pace, started: now }
+  tx.wake_all(turn_started(held.player(seat.bank.opposite())))
 
   @tell_both(edit tx, seat.match_id, view.news(seat.bank, before, push))
   for bank in Bank.all { @show_board(edit tx, seat.match_id, bank) }
@@ -322,6 +329,34 @@ fn Lobby.end_match(edit self, id: MatchId) {
   }
 
   @matches.remove(id)
+}
+
+// ## Clocks
+
+const any_turn_started = tasks.Notify.new()
+
+pub fn turn_started(id: ClientId) -> tasks.Notify { any_turn_started.derive(Int(id)) }
+
+// If it's the client's turn and its time is nearly or all gone, this warns it or ends its game.
+pub fn Lobby.check_clock(edit self, edit tx: Tx, id: ClientId, now: MonotonicTime) {
+  seat = @seat_to_move(id) else return
+  match @matches.at_to_edit(seat.match_id).clock.ring(now) {
+    none => {}
+    some(:warning) => @tell(edit tx, id, "One minute left for your push.")
+    some(:out_of_time) => @forfeit(edit tx, seat, "has run out of time")
+  }
+}
+
+// How long `check_clock` has nothing to do for this client, unless a turn of theirs starts.
+pub fn Lobby.time_to_alarm(self, id: ClientId, now: MonotonicTime) -> Duration {
+  seat = @seat_to_move(id) else return forever
+  @matches.at(seat.match_id).clock.time_to_alarm(now)
+}
+
+// The client's seat, if it's their turn.
+fn Lobby.seat_to_move(self, id: ClientId) -> Seat? {
+  :playing(seat) = @clients.at(id).activity else return none
+  if @matches.at(seat.match_id).game.turn() == seat.bank { seat } else { none }
 }
 
 // ## Terms for the claims

@@ -1,11 +1,11 @@
 // With few clients and passwords, random steps often meet.
 type Person = ann | bob | cy | di
-type Action = play | play_friend | push | play_out | resign | reconnect | shut_out
+type Action = play | play_friend | push | play_out | resign | stall | reconnect | shut_out
 
 // A refused command's edits are dropped, as `shared_state.change` drops them.
-fn Lobby.attempt(edit self, id: ClientId, command: Command) {
+fn Lobby.attempt(edit self, id: ClientId, command: Command, now: MonotonicTime) {
   var draft = copy self, tx = Tx.for_test()
-  draft.run(edit tx, id, command) catch _ { return }
+  draft.run(edit tx, id, command, now) catch _ { return }
   self = draft
 }
 
@@ -37,21 +37,27 @@ fn Lobby.expect_consistent(self) {
 test "nobody is left in a game alone, and nothing is kept once all have gone" (
   steps: List<(Person, Action)>,
 ) {
-  var lobby = Lobby {}, tx = Tx.for_test()
+  var lobby = Lobby {}, tx = Tx.for_test(), now = Clock.monotonic()
   var ids = Person.all.map(_ => lobby.arrive(edit tx))
-  for id in ids[..2] { lobby.attempt(id, :play("")) }
+  for id in ids[..2] { lobby.attempt(id, :play(""), now) }
 
   for (person, action) in steps {
     id = ids[Int(person)]
     match action {
-      :play => lobby.attempt(id, :play(""))
-      :play_friend => lobby.attempt(id, :play("otter"))
-      :push => if lobby.seat(id) is some(seat) { lobby.attempt(id, lobby.first_legal_push(seat)) }
+      :play => lobby.attempt(id, :play(""), now)
+      :play_friend => lobby.attempt(id, :play("otter"), now)
+      :push => if lobby.seat(id) is some(seat) {
+        lobby.attempt(id, lobby.first_legal_push(seat), now)
+      }
       :play_out => while lobby.seat(id) is some(seat) {
         mover = lobby.player(seat.match_id, lobby.matches.at(seat.match_id).game.turn())
-        lobby.run(edit tx, mover, lobby.first_legal_push(seat))
+        lobby.run(edit tx, mover, lobby.first_legal_push(seat), now)
       }
-      :resign => lobby.attempt(id, :in_game(:resign))
+      :resign => lobby.attempt(id, :in_game(:resign), now)
+      :stall => {
+        now += 9m
+        lobby.check_clock(edit tx, id, now)
+      }
       :reconnect | :shut_out => {
         // A cleanup may run again.
         for _ in 0..2 {

@@ -26,10 +26,10 @@ fn connect(clients: [Str]) {
   for client in clients { expect receive(client).starts_with("Welcome to Oxbow.") }
 }
 
-fn start_game(west: Str, east: Str) {
+fn start_game(west: Str, east: Str, request: Str = "play\n") {
   connect([west, east])
-  expect send(west, "play\n") == waiting
-  expect send(east, "play\n").starts_with("The game begins. You are East.\n")
+  expect send(west, request) == waiting
+  expect send(east, request).starts_with("The game begins. You are East.\n")
   expect receive(west).starts_with("The game begins. You are West.\n")
 }
 
@@ -313,7 +313,7 @@ test "a blank line is ignored, and doesn't count as a command" {
 
 test "only a client without a seat is dropped for silence" {
   with_server(() => {
-    start_game("ann", "bob")
+    start_game("ann", "bob", "play otter\n")
     connect(["cy", "di"])
     expect send("cy", "play\n") == waiting
     wait(2h, jumps: 10)
@@ -349,8 +349,8 @@ test "a line that's begun before the 30 minutes are up gets its five minutes" {
 
 test "a silent player's 30 minutes run from their last line, and not from the end of the game" {
   with_server(() => {
-    start_game("ann", "bob")
-    start_game("cy", "di")
+    start_game("ann", "bob", "play otter\n")
+    start_game("cy", "di", "play otter\n")
     result = "Game over: East resigns, so West wins.\n"
     wait(20m, jumps: 4)
     expect send("bob", "resign\n") == result and receive("ann") == result

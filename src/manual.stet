@@ -1,11 +1,18 @@
 // What the server says about itself, so that a player needs nothing but a connection.
+import ./banks { Bank }
 import ./game
 import ./position { Terrain }
+import ./turn_clock { Pace }
 
 pub const welcome: Str = "Welcome to Oxbow. Type play to find a game, or rules, or help."
 
-pub const how_to_push: Str =
-  "On your turn, type the name of a bend to push it. Type moves to compare them."
+pub fn game_begins(bank: Bank, pace: Pace) -> Text {
+  """
+    The game begins. You are {bank.title}.
+    You have {pace.words} for each push.
+    On your turn, type the name of a bend to push it. Type moves to compare them.
+    """
+}
 
 pub const help: Str = """
   play        Play the next person who asks.
@@ -39,6 +46,9 @@ pub const rules: Text = """
   that eats into your land is also your chance of a lake.
 
   You can't push the river off the board, or recreate an earlier position.
+
+  You have {Pace.quick.words} for each push, or {Pace.slow.words} in a game begun with a word. If
+  your time runs out, you lose.
 
   The game ends after {game.max_pushes} pushes, or when no bend can be pushed. The higher score
   wins. Each cell of land scores {Terrain.land.points}, silt {Terrain.silt.points}, a farm {Terrain.farm.points} and a lake {Terrain.lake.points}.

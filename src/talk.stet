@@ -34,7 +34,10 @@ fn depart(id: ClientId) -> Text {
 
 pub fn handle_connection(edit connection: listener.Connection) {
   client = Presence { id: shared_state.change(SharedLobby, (state, tx) => state.arrive(edit tx)) }
-  answer_lines(edit connection, client.id) catch reason {
+  tasks.cancel_when(
+    () => answer_lines(edit connection, client.id),
+    () => watch_clock(client.id),
+  ) catch reason {
     see_off(edit connection, client.id)
     fail reason
   }
@@ -46,6 +49,16 @@ pub fn handle_connection(edit connection: listener.Connection) {
 fn see_off(edit connection: listener.Connection, id: ClientId) {
   connection.send(depart(id))
   connection.mark_idle()
+}
+
+// This has a task of its own, so that a client can't stop its clock by holding up its connection.
+fn watch_clock(id: ClientId) {
+  while not tasks.is_canceled() {
+    now = Clock.monotonic()
+    shared_state.change(SharedLobby, (state, tx) => state.check_clock(edit tx, id, now))
+    delay = shared_state.read(SharedLobby, state => state.time_to_alarm(id, now))
+    _ = lobby.turn_started(id).wait(delay)
+  }
 }
 
 fn answer_lines(edit connection: listener.Connection, id: ClientId) {
@@ -69,7 +82,8 @@ fn answer_lines(edit connection: listener.Connection, id: ClientId) {
 }
 
 fn run(id: ClientId, command: Command) {
-  shared_state.change(SharedLobby, (state, tx) => state.run(edit tx, id, command)) catch e {
+  now = Clock.monotonic()
+  shared_state.change(SharedLobby, (state, tx) => state.run(edit tx, id, command, now)) catch e {
     refuse(id, match e {
       SeatError(error) => refusals.for_seat(error)
       Illegal(error) => refusals.for_game(error)
