@@ -159,10 +159,10 @@ pub fn Lobby.run(edit self, edit tx: Tx, id: ClientId, command: Command, now: Mo
     succeeds == (seat is some(own) and (old self).may_push(own, bend))
   }
 
-  // Only a push or a resignation changes the client's own game.
+  // Only a push or a resignation changes the client's own game, or its clock.
   claim if succeeds and seat is some(own) {
     if command is :in_game(asked) {
-      @has_carried_out(asked, own.match_id, old self)
+      @has_carried_out(asked, own.match_id, now, old self)
     } else {
       @keeps_game(own.match_id, old self)
     }
@@ -170,7 +170,7 @@ pub fn Lobby.run(edit self, edit tx: Tx, id: ClientId, command: Command, now: Mo
 
   // **Same word.** Any client that isn't playing can ask for a game, and meets no stranger.
   claim if command is :play(password) {
-    succeeds == (seat is none) and (fails or @has_paired(id, password, old self))
+    succeeds == (seat is none) and (fails or @has_paired(id, password, now, old self))
   }
 
   // A refused command changes nothing, even before its edits are dropped.
@@ -188,7 +188,7 @@ pub fn Lobby.run(edit self, edit tx: Tx, id: ClientId, command: Command, now: Mo
 fn Lobby.find_opponent(edit self, edit tx: Tx, id: ClientId, password: Str, now: MonotonicTime) {
   claim fails == ((old self).seat_of(id) is not none)
   claim if fails { identical(self, old self) }
-  claim if succeeds { @has_paired(id, password, old self) }
+  claim if succeeds { @has_paired(id, password, now, old self) }
   claim every match_id: MatchId {
     if old @matches.has(match_id) { @keeps_game(match_id, old self) }
   }
@@ -232,7 +232,7 @@ fn Lobby.run_in_game(
   }
 
   claim if succeeds {
-    own is some(seat) and @has_carried_out(command, seat.match_id, old self)
+    own is some(seat) and @has_carried_out(command, seat.match_id, now, old self)
   }
 
   claim if fails { @has_same_rows(old self) }
@@ -253,7 +253,7 @@ fn Lobby.run_in_game(
 fn Lobby.start_match(edit self, edit tx: Tx, west: ClientId, east: ClientId, clock: TurnClock) {
   proved require west != east
   proved require activity(@clients, west) == :browsing and activity(@clients, east) == :browsing
-  claim @has_new_game(west, east)
+  claim @has_new_game(west, east, clock)
   claim every other: ClientId {
     other == west or other == east or activity(@clients, other) == activity(old @clients, other)
   }
@@ -290,7 +290,7 @@ fn Lobby.show_board(edit self, edit tx: Tx, id: MatchId, bank: Bank) {
 
 fn Lobby.push(edit self, edit tx: Tx, seat: Seat, bend: Cell, now: MonotonicTime) {
   claim succeeds == (old self).may_push(seat, bend)
-  claim if succeeds { @has_pushed(seat.match_id, bend, old self) }
+  claim if succeeds { @has_pushed(seat.match_id, bend, now, old self) }
   claim if fails { @has_same_rows(old self) }
   claim every other: MatchId { other == seat.match_id or @keeps_game(other, old self) }
 
@@ -339,6 +339,23 @@ pub fn turn_started(id: ClientId) -> tasks.Notify { any_turn_started.derive(Int(
 
 // If it's the client's turn and its time is nearly or all gone, this warns it or ends its game.
 pub fn Lobby.check_clock(edit self, edit tx: Tx, id: ClientId, now: MonotonicTime) {
+  // **On time.** A game is ended just when it's this client's turn and its time is up. Any other
+  // game keeps its position, its players and the time that it has left.
+  claim every match_id: MatchId {
+    if (old @matches).get(match_id) is some(was) {
+      if was.player(was.game.turn()) == id and was.clock.is_out_of_time(now) {
+        @has_ended(match_id, old self)
+      } else {
+        @matches.get(match_id) is some(held) and held.continues(was)
+      }
+    }
+  }
+
+  // It's the bank to move that loses.
+  claim before Lobby.forfeit(lobby, _, loser, _) {
+    lobby.matches.get(loser.match_id) is some(held) and loser.bank == held.game.turn()
+  }
+
   seat = @seat_to_move(id) else return
   match @matches.at_to_edit(seat.match_id).clock.ring(now) {
     none => {}
@@ -384,6 +401,11 @@ spec fn Lobby.keeps_game(self, match_id: MatchId, was: Lobby) -> Bool {
   identical(@matches.get(match_id), was.matches.get(match_id))
 }
 
+// Whether all that may have changed is that a warning was given.
+spec fn Match.continues(self, was: Match) -> Bool {
+  identical(self, Match { ..was, clock: TurnClock { ..was.clock, has_warned: @clock.has_warned } })
+}
+
 // Whether all that has changed is what clients have been told.
 spec fn Lobby.is_as_it_was(self, was: Lobby) -> Bool {
   identical(@matches, was.matches)
@@ -411,34 +433,53 @@ spec fn Lobby.has_ended(self, id: MatchId, was: Lobby) -> Bool {
     }
 }
 
-// Whether that game has had just that push and isn't over, or has ended because it was the last.
-spec fn Lobby.has_pushed(self, id: MatchId, bend: Cell, was: Lobby) -> Bool {
+// Whether that game has had just that push and its next turn starts now, or it has ended because
+// that push was the last.
+spec fn Lobby.has_pushed(self, id: MatchId, bend: Cell, now: MonotonicTime, was: Lobby) -> Bool {
   before = was.matches.get(id) else return false
-  now = @matches.get(id) else return before.game.is_ended_by(bend)
-  now.game.follows(before.game, bend)
-    and now.game.verdict() is none
-    and (now.west, now.east) == (before.west, before.east)
+  after = @matches.get(id) else return before.game.is_ended_by(bend)
+  after.game.follows(before.game, bend)
+    and after.game.verdict() is none
+    and (after.west, after.east) == (before.west, before.east)
+    and after.clock == TurnClock { pace: before.clock.pace, started: now, has_warned: false }
 }
 
 // Whether the client is playing whoever was waiting on that word, or else is waiting on it, with
 // everyone else as they were.
-spec fn Lobby.has_paired(self, id: ClientId, password: Str, was: Lobby) -> Bool {
+spec fn Lobby.has_paired(
+  self,
+  id: ClientId,
+  password: Str,
+  now: MonotonicTime,
+  was: Lobby,
+) -> Bool {
   first = was.waiting.get(password) else id
-  (if first == id { @waiting.get(password) == id } else { @has_new_game(west: first, east: id) })
+  clock = TurnClock { pace: if password == "" { :quick } else { :slow }, started: now }
+  (if first == id {
+    @waiting.get(password) == id
+  } else {
+    @has_new_game(west: first, east: id, clock)
+  })
     and every other: ClientId {
       other == id or other == first or activity(@clients, other) == activity(was.clients, other)
     }
 }
 
-spec fn Lobby.has_new_game(self, west: ClientId, east: ClientId) -> Bool {
+spec fn Lobby.has_new_game(self, west: ClientId, east: ClientId, clock: TurnClock) -> Bool {
   @matches.get(MatchId(@matches_started)) is some(held)
-    and (held.west, held.east) == (west, east)
+    and (held.west, held.east, held.clock) == (west, east, clock)
     and held.game.history.size == 1
 }
 
-spec fn Lobby.has_carried_out(self, command: GameCommand, id: MatchId, was: Lobby) -> Bool {
+spec fn Lobby.has_carried_out(
+  self,
+  command: GameCommand,
+  id: MatchId,
+  now: MonotonicTime,
+  was: Lobby,
+) -> Bool {
   match command {
-    :push(bend) => @has_pushed(id, bend, was)
+    :push(bend) => @has_pushed(id, bend, now, was)
     :resign => @has_ended(id, was)
     :preview(_) | :moves | :board => @keeps_game(id, was)
   }
