@@ -347,21 +347,16 @@ test "a line that's begun before the 30 minutes are up gets its five minutes" {
   })
 }
 
-test "a silent player's 30 minutes run from their last line, and not from the end of the game" {
+test "a player who waited two hours for the result then has 30 minutes" {
   with_server(() => {
     start_game("ann", "bob", "play otter\n")
-    start_game("cy", "di", "play otter\n")
-    result = "Game over: East resigns, so West wins.\n"
-    wait(20m, jumps: 4)
-    expect send("bob", "resign\n") == result and receive("ann") == result
-    wait(9m + 40s, jumps: 4)
-    expect receive("ann") == ""
-    wait(30s)
-    expect receive("ann") == dropped and receive("bob") == ""
-
-    // Cy's time is already up, but she still gets the result.
-    expect send("di", "resign\n") == result
-    expect receive("cy") == result + dropped
+    wait(2h, jumps: 10)
+    result = "Game over: West resigns, so East wins.\n"
+    end = checkpoint()
+    expect send("ann", "resign\n") == result and receive("bob") == result
+    wait_until(end, 29m)
+    expect news() == ("", "")
+    expect_news_at(end, 30m, ann: dropped, bob: dropped)
   })
 }
 
@@ -579,10 +574,7 @@ test "a game that's begun with a word has 24 hours for each push" {
     connect(["ann", "bob"])
     start = start_clock("play otter", "24 hours")
     expect_news_at(start, 23h + 59m, ann: warning, bob: "")
-    wait_until(start, 24h - 300ms)
-    expect news() == ("", "")
-    wait_until(start, 24h + 10ms)
-    for player in ["ann", "bob"] { expect receive(player).starts_with(west_is_late) }
+    expect_news_at(start, 24h, ann: west_is_late, bob: west_is_late)
   })
 }
 
