@@ -360,6 +360,58 @@ test "a player who waited two hours for the result then has 30 minutes" {
   })
 }
 
+type Ending = last_push | resignation | out_of_time | quit | hang_up | long_line | half_line | deaf
+
+// Bob, who is to make the last push, ends the game. Returns whether he's still connected.
+fn end_game(ending: Ending) -> Bool {
+  match ending {
+    :last_push => _ = write_bytes("bob", "e9\n", 0s)
+    :resignation => _ = write_bytes("bob", "resign\n", 0s)
+    :out_of_time => {}
+    :quit => _ = write_bytes("bob", "quit\n", 0s)
+    :hang_up => close("bob")
+    :long_line => _ = write_bytes("bob", "x".repeat(300), 0s)
+    :half_line => _ = write_bytes("bob", "pu", 0s)
+    :deaf => _ = write_bytes("bob", "rules\n".repeat(200), 0s)
+  }
+
+  ending is :last_push | :resignation | :out_of_time
+}
+
+test "however a game ends, whoever is still connected has 30 minutes from then" {
+  set_time_limit(120s)
+  ending = each(Ending.all)
+  with_server(() => {
+    start_game("ann", "bob", "play otter\n")
+    _ = take_turns(whole_game.trim_suffix("e9"))
+    wait(23h + 54m, jumps: 10)
+    has_stayed = end_game(ending)
+    reply = write_bytes_until("ann", "", 7m, heard => heard.bytes().contains("Game over"))
+    end = checkpoint()
+    expect last_line(reply.bytes().utf8_lossy()).starts_with("Game over")
+    if has_stayed { expect last_line(receive("bob")).starts_with("Game over") }
+
+    players = ["ann", "bob"].first_items(if has_stayed { 2 } else { 1 })
+    wait_until(end, 30m - 1s)
+    for player in players { expect send_briefly(player, "") == "" }
+    wait_until(end, 30m)
+    for player in players { expect send_briefly(player, "") == dropped }
+  })
+}
+
+test "after a game, a line starts the 30 minutes again, and one that's begun gets its five" {
+  with_server(() => {
+    start_game("ann", "bob")
+    start = checkpoint()
+    _ = (send("ann", "resign\n"), receive("bob"))
+    wait_until(start, 29m)
+    expect send_briefly("ann", "\n") == "" and send_briefly("bob", "pl") == ""
+    wait_until(start, 33m)
+    expect send("bob", "ay\n") == waiting
+    expect_news_at(start, 59m, ann: dropped, bob: "")
+  })
+}
+
 test "a line may have 256 bytes, and no more" {
   with_server(() => {
     connect(["ann"])
