@@ -9,7 +9,6 @@ SPEC.md is a brief, so most of the game's detail was decided here. README.md has
 - **When does a game end?** After twelve pushes each, or sooner if no bend can be pushed.
 - **What is a position?** All that's on the board: the river, silt, farms and lakes. Whose turn it is doesn't count.
 - **Should a game outlive a connection, or the server?** Today it doesn't. There are no accounts, and nothing is saved.
-- **Should the 30 minutes of silence start again when a game ends?** They don't, so someone who has waited that long for a slow opponent is disconnected right after the result.
 - **Should a player who stops reading forfeit?** They do, once their output has been stuck for a minute. With no limit, they could keep their seat as a silent player does.
 
 ## What must always hold
@@ -30,7 +29,7 @@ SPEC.md is a brief, so most of the game's detail was decided here. README.md has
 - A line of more than 256 bytes closes the connection, as does one that's still unfinished five minutes after it began.
 - A client that leaves the server's output stuck for a minute, by not reading it, is dropped, and forfeits any game.
 - A push that comes just as the time runs out either counts or is refused, and both players hear the same. If the server is held up for the whole of the last minute, the result comes with no warning.
-- A client that's playing or waiting is never dropped for silence, so a waiting one can keep its place for any length of time. Any other is dropped 30 minutes after its last line, which may be as soon as its game ends. A line that it has begun by then still gets its five minutes.
+- A client that's playing or waiting is never dropped for silence, so a waiting one can keep its place for any length of time. Any other is dropped 30 minutes after its last line or the end of its last game, whichever is later. A line that it has begun by then still gets its five minutes.
 - `play` while waiting replaces the earlier request. After a game, both players can type `play` again.
 - `try` and `moves` work on either player's turn, and the opponent isn't told.
 - At a shutdown, clients are told so, and unfinished games have no result. Commands that have already arrived are still answered, as far as a limit of four seconds allows, but a game ends as soon as either player's connection does.

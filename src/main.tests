@@ -412,6 +412,21 @@ test "after a game, a line starts the 30 minutes again, and one that's begun get
   })
 }
 
+test "a client without a seat has only five minutes for a line, even one that grows" {
+  with_server(() => {
+    connect(["ann"])
+    _ = send("ann", each("", "help\n"))
+    start = checkpoint()
+    expect send("ann", "pl") == ""
+    wait(3m)
+    expect send("ann", "a") == ""
+    wait_until(start, 4m + 50s)
+    expect receive("ann") == ""
+    wait(15s)
+    expect receive("ann") == dropped
+  })
+}
+
 test "a line may have 256 bytes, and no more" {
   with_server(() => {
     connect(["ann"])
@@ -430,6 +445,17 @@ test "a shutdown tells the players, and doesn't wait for them" {
     expect since.exit_codes() == [0]
     expect checkpoint().at - since.at < 1000
     for player in ["ann", "bob"] { expect receive(player) == "The server is shutting down.\n" }
+  })
+}
+
+test "a shutdown tells a client that isn't playing, whatever it last did" {
+  with_server(() => {
+    connect(["ann"])
+    _ = send("ann", each("", "help\n", "play\n"))
+    since = checkpoint()
+    send_sigterm()
+    expect since.exit_codes() == [0] and checkpoint().at - since.at < 1000
+    expect receive("ann") == "The server is shutting down.\n"
   })
 }
 

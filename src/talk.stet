@@ -65,7 +65,7 @@ fn answer_lines(edit connection: listener.Connection, id: ClientId) {
   var has_sent_command = false
   loop {
     send_output(edit connection, id)
-    line = read_line_or_output(edit connection, id) else continue
+    line = read_line_or_output(edit connection, id, has_sent_command) else continue
     if unicode.trim(line.utf8_lossy()).is_empty() { continue }
 
     command = protocol.parse(line) catch e {
@@ -101,16 +101,32 @@ fn send_output(edit connection: listener.Connection, id: ClientId) {
 }
 
 // Returns none if there's something to send before a line arrives.
-fn read_line_or_output(edit connection: listener.Connection, id: ClientId) -> List<u8>? {
-  // A player may think or wait for any length of time. TCP keepalive drops a dead one.
+fn read_line_or_output(
+  edit connection: listener.Connection,
+  id: ClientId,
+  has_sent_command: Bool,
+) -> List<u8>? {
+  // A client with a seat isn't dropped for silence. TCP keepalive drops a dead one.
   is_seated = shared_state.read(SharedLobby, state => state.is_seated(id))
   connection.idle_timeout = if is_seated { forever } else { browsing_timeout }
   connection.mark_idle()
-  connection.read_line_or(
-    max_line_size,
-    lobby.output_added(id),
-    () => shared_state.read(SharedLobby, state => state.has_output(id)),
-  )
+  added = lobby.output_added(id)
+
+  // `idle_timeout` counts from the client's last input, which may be long before its game ended,
+  // and this counts from now. A newcomer skips it, since a full listener can't evict from here.
+  if has_sent_command and not is_seated {
+    match connection.wait_for_input_or(added, browsing_timeout, () => has_output(id)) {
+      :input => {}
+      :condition_met => return none
+      :timed_out => fail listener.EndReason.idle
+    }
+  }
+
+  connection.read_line_or(max_line_size, added, () => has_output(id))
+}
+
+fn has_output(id: ClientId) -> Bool {
+  shared_state.read(SharedLobby, state => state.has_output(id))
 }
 
 // The listener calls this whenever a connection ends, unless handle_connection returned normally.
