@@ -43,6 +43,33 @@ test "a push that makes two lakes announces both" {
     """
 }
 
+test "a lake that's washed away is in the news, a preview and the list of moves" {
+  (before, bend) = (after("n10 m11"), hex.cells("p10")[0])
+  told = """
+    It erodes q9 o9 n10.
+    It washes away the farm at q9.
+    It washes away the lake at o9 n10.
+    """
+  expect news(:west, before.position(), before.preview(bend)) == "West pushes p10.\n{told}"
+  expect preview(before, bend).starts_with("Suppose that p10 is pushed.\n{told}\n\n")
+  expect moves(before).ends_with(
+    "\np10    -6   +3  erodes q9 o9 n10, washes away the farm at q9, washes away the lake at o9 n10"
+  )
+}
+
+// The cell m9 was West's lake, and ends up in East's new one.
+test "a lake is handed over with the farms, unless it was eroded on the way" {
+  before = after("n10 p10 m11 i7")
+  expect news(:west, before.position(), before.preview(hex.cells("l10")[0])) == """
+    West pushes l10.
+    It erodes m9 k9 j10.
+    It washes away the lake at m9.
+    It leaves East an oxbow lake of 11 cells.
+    It hands East the farms at p8 q9 p10.
+    It hands East the lake at o9.
+    """
+}
+
 test "the list of moves has each one's points and effects" {
   lines = moves(after("l4")).lines().map(line => copy line)
   expect lines[0] == "Bend West East"
