@@ -115,6 +115,29 @@ test "the board shows each kind of cell under its letter" {
     """
 }
 
+// This asks what each player had and no longer has, and doesn't go by any list of effects.
+test "nobody loses a farm or a lake without being told" (seed: u64) {
+  var current = Game(), rng = random.new(seed)
+  while rng.choice(current.legal_pushes()) is some(push) {
+    before = copy current.position()
+    told = news(current.turn(), before, push).lines().map(line => copy line.trim_suffix("."))
+    for cell in hex.all_cells {
+      terrain = before.terrain_at(cell) else continue
+      owner = before.bank_of(cell) else panic("a dry cell is on a bank")
+      is_kept = push.after.terrain_at(cell) == terrain and push.after.bank_of(cell) == owner
+      if is_kept or terrain.points < Terrain.farm.points { continue }
+
+      losses = ["washes away", "hands {owner.opposite().title}"]
+      expect told.count(line => {
+        losses.any(loss => line.starts_with("It {loss} the {terrain.name}"))
+          and line.words().has("{cell}")
+      }) == 1
+    }
+
+    _ = current.play(current.turn(), push.bend)
+  }
+}
+
 // ## Against the model
 
 const sides: List<(Text, Int)> = [("West", -1), ("East", 1)]
@@ -130,6 +153,8 @@ fn true_effects(before: Board, outcome: Outcome) -> List<Text> {
   var phrases: List<Text> = ["erodes {list_of(outcome.eroded)}"]
   drowned = outcome.eroded.filter(spot => before.ground(spot) == "farm")
   if not drowned.is_empty() { phrases.push("washes away {the_farms(drowned)}") }
+  drained = outcome.eroded.filter(spot => before.ground(spot) == "lake")
+  if not drained.is_empty() { phrases.push("washes away the lake at {list_of(drained)}") }
 
   for lake in outcome.lakes {
     (owner, _) = sides.first_where(((_, side)) => outcome.board.bank(side).has_all(Set.of(lake)))
@@ -138,9 +163,12 @@ fn true_effects(before: Board, outcome: Outcome) -> List<Text> {
   }
 
   for (owner, side) in sides {
-    taken = outcome.board.bank(side).intersection(before.bank(-side)).keys()
-    farms = taken.filter(spot => outcome.board.ground(spot) == "farm").sorted_by(((x, y)) => (y, x))
+    taken =
+      outcome.board.bank(side).intersection(before.bank(-side)).keys().sorted_by(((x, y)) => (y, x))
+    farms = taken.filter(spot => outcome.board.ground(spot) == "farm")
     if not farms.is_empty() { phrases.push("hands {owner} {the_farms(farms)}") }
+    lakes = taken.filter(spot => before.ground(spot) == "lake" and not outcome.eroded.has(spot))
+    if not lakes.is_empty() { phrases.push("hands {owner} the lake at {list_of(lakes)}") }
   }
 
   phrases
