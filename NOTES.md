@@ -22,6 +22,7 @@ SPEC.md is a brief, so most of the game's detail was decided here. README.md has
 8. A player who is still reading hears of every push and result from before they left, even if their connection is about to end.
 9. Nobody can keep an opponent waiting for a push beyond the limit, whatever they type.
 10. Nobody loses on time before the limit, or on the other's turn, and a game has only one result.
+11. Every farm or lake that a push washes away or hands over is named in its news.
 
 ## Other rules that a player would notice
 - Case, extra spaces and blank lines don't matter, in any alphabet, though the capital of i is always I. Accents do matter, but not how they're encoded.
@@ -31,5 +32,6 @@ SPEC.md is a brief, so most of the game's detail was decided here. README.md has
 - A push that comes just as the time runs out either counts or is refused, and both players hear the same. If the server is held up for the whole of the last minute, the result comes with no warning.
 - A client that's playing or waiting is never dropped for silence, so a waiting one can keep its place for any length of time. Any other is dropped 30 minutes after its last line or the end of its last game, whichever is later. A line that it has begun by then still gets its five minutes.
 - `play` while waiting replaces the earlier request. After a game, both players can type `play` again.
+- The news, `try` and `moves` give a push's effects in this order: the cells eroded, the farms and then the lake washed away, each new oxbow, and the farms and then the lake handed to West, and then to East. Cells that are washed away are in the order eroded, and those handed over in reading order. An eroded cell of lake is washed away, and never handed over, even if it ends up in a new oxbow.
 - `try` and `moves` work on either player's turn, and the opponent isn't told.
 - At a shutdown, clients are told so, and unfinished games have no result. Commands that have already arrived are still answered, as far as a limit of four seconds allows, but a game ends as soon as either player's connection does.

@@ -170,6 +170,37 @@ pub fn Position.farms_won(self, bank: Bank, since: Position) -> List<Cell> {
   @holdings(bank, :farm).filter(cell => since.bank_of(cell) == bank.opposite())
 }
 
+// Returns the cells of lake that the push didn't erode, and that have passed to `bank`.
+pub fn Push.lakes_won(self, bank: Bank, since: Position) -> List<Cell> {
+  claim every cell: Cell {
+    result.has(cell)
+      == (since.has_on(bank.opposite(), :lake, cell)
+        and not @eroded.has(cell)
+        and @after.has_on(bank, :lake, cell))
+  }
+
+  @after.holdings(bank, :lake).filter(cell => {
+    since.terrain_at(cell) == :lake
+      and since.bank_of(cell) == bank.opposite()
+      and not @eroded.has(cell)
+  })
+}
+
+// **Accounted for.** A farm or a lake is eroded, stays its owner's, or is listed as the other's.
+pub proof fn no_farm_or_lake_slips_away(before: Position, bend: Cell, owner: Bank, cell: Cell) {
+  require before.pushed(bend) returns push and not push.eroded.has(cell)
+
+  spec push = before.pushed(bend)
+  claim if before.has_on(owner, :farm, cell) {
+    push.after.has_on(owner, :farm, cell)
+      != push.after.farms_won(owner.opposite(), before).has(cell)
+  }
+
+  claim if before.has_on(owner, :lake, cell) {
+    push.after.has_on(owner, :lake, cell) != push.lakes_won(owner.opposite(), before).has(cell)
+  }
+}
+
 // ## Scoring
 
 pub spec fn Position.has_on(self, bank: Bank, terrain: Terrain, cell: Cell) -> Bool {

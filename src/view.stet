@@ -75,8 +75,10 @@ fn score_line(now: Position, bank: Bank) -> Text {
 // Each effect is a phrase that can follow "It" or a bend's name.
 fn effects(before: Position, push: Push) -> List<Text> {
   var phrases: List<Text> = ["erodes {names(push.eroded)}"]
-  lost = push.eroded.filter(cell => before.terrain_at(cell) == :farm)
-  if not lost.is_empty() { phrases.push("washes away {farms_at(lost)}") }
+  lost_farms = push.eroded.filter(cell => before.terrain_at(cell) == :farm)
+  if not lost_farms.is_empty() { phrases.push("washes away {farms_at(lost_farms)}") }
+  lost_lakes = push.eroded.filter(cell => before.terrain_at(cell) == :lake)
+  if not lost_lakes.is_empty() { phrases.push("washes away the lake at {names(lost_lakes)}") }
 
   for oxbow in push.oxbows {
     bank = push.after.bank_of(oxbow[0]) else panic("a lake is on a bank")
@@ -84,8 +86,12 @@ fn effects(before: Position, push: Push) -> List<Text> {
   }
 
   for bank in Bank.all {
-    won = push.after.farms_won(bank, since: before)
-    if not won.is_empty() { phrases.push("hands {bank.title} {farms_at(won)}") }
+    farms = push.after.farms_won(bank, since: before)
+    if not farms.is_empty() { phrases.push("hands {bank.title} {farms_at(farms)}") }
+    lakes = push.lakes_won(bank, since: before)
+    if not lakes.is_empty() {
+      phrases.push("hands {bank.title} the lake at {names(lakes)}")
+    }
   }
 
   phrases
