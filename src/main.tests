@@ -303,6 +303,19 @@ test "a stranger's bad line closes the connection, and a player's doesn't" {
   })
 }
 
+const not_a_command = "Refused: that isn't a command (help lists them).\n"
+const no_such_cell = "Refused: there's no such cell.\n"
+const connect_again = "Goodbye. Connect again, and begin with play, rules or help.\n"
+
+test "a newcomer who begins with a typo is told to connect again" {
+  (line, refusal) = each(("paly\n", not_a_command), ("push z9\n", no_such_cell))
+  with_server(() => {
+    connect(["ann"])
+    reply = write_bytes("ann", line, 1s)
+    expect reply.bytes().utf8_lossy() == refusal + connect_again and reply.is_closed()
+  })
+}
+
 test "a blank line is ignored, and doesn't count as a command" {
   with_server(() => {
     connect(["stranger"])
