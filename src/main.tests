@@ -316,6 +316,28 @@ test "a newcomer who begins with a typo is told to connect again" {
   })
 }
 
+type Entry = command(Request) | push(Text) | other(Text) | too_long
+
+type Request = play | moves | board | resign | rules | help | quit
+
+test "whatever a newcomer types, it's never hung up on without a goodbye" (entries: List<Entry>) {
+  with_server(() => {
+    connect(["ann"])
+    for entry in entries {
+      line = match entry {
+        :command(request) => "{request.name}"
+        :push(cell) => "push {cell}"
+        :other(text) => "{text}"
+        :too_long => "x".repeat(300)
+      }
+
+      reply = write_bytes("ann", "{line}\n", 1s)
+      expect reply.is_closed() == last_line(reply.bytes().utf8_lossy()).contains("Goodbye.")
+      if reply.is_closed() { break }
+    }
+  })
+}
+
 test "a blank line is ignored, and doesn't count as a command" {
   with_server(() => {
     connect(["stranger"])
