@@ -26,7 +26,8 @@ SPEC.md is a brief, so most of the game's detail was decided here. README.md has
 
 ## Other rules that a player would notice
 - Case, extra spaces and blank lines don't matter, in any alphabet, though the capital of i is always I. Accents do matter, but not how they're encoded.
-- A line that isn't a command, or whose cell doesn't exist, closes the connection if no command has come before it. After that, it's only refused.
+- A line that isn't a command, or whose cell doesn't exist, closes the connection if no command has come before it. The refusal is then followed by a goodbye that says how to begin. Once any command has come, even one that was refused, such a line is only refused.
+- A connection that begins as a web browser's does, with HTTP, TLS or STUN, is closed with no reply.
 - A line of more than 256 bytes closes the connection, as does one that's still unfinished five minutes after it began.
 - A client that leaves the server's output stuck for a minute, by not reading it, is dropped, and forfeits any game.
 - A push that comes just as the time runs out either counts or is refused, and both players hear the same. If the server is held up for the whole of the last minute, the result comes with no warning.

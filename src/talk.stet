@@ -72,7 +72,8 @@ fn answer_lines(edit connection: listener.Connection, id: ClientId) {
       refuse(id, refusals.for_line(e))
 
       // A stranger may be speaking some other protocol, but a typo mustn't cost a player the game.
-      if has_sent_command { continue } else { return }
+      if has_sent_command { continue }
+      return tell(id, "Goodbye. Connect again, and begin with play, rules or help.")
     }
 
     has_sent_command = true
@@ -92,8 +93,10 @@ fn run(id: ClientId, command: Command) {
   }
 }
 
-fn refuse(id: ClientId, reason: Str) {
-  shared_state.change(SharedLobby, (state, tx) => state.tell(edit tx, id, "Refused: {reason}."))
+fn refuse(id: ClientId, reason: Str) { tell(id, "Refused: {reason}.") }
+
+fn tell(id: ClientId, message: Str) {
+  shared_state.change(SharedLobby, (state, tx) => state.tell(edit tx, id, message))
 }
 
 fn send_output(edit connection: listener.Connection, id: ClientId) {
