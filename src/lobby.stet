@@ -125,6 +125,11 @@ pub fn Lobby.depart(edit self, edit tx: Tx, id: ClientId, is_shutdown: Bool = fa
     }
   }
 
+  // Anyone else who was waiting still is.
+  claim every password: Text {
+    (old @waiting).get(password) == id or @waiting.get(password) == (old @waiting).get(password)
+  }
+
   if not @clients.has(id) { return "" }
 
   unsent = @take_output(id)
@@ -172,6 +177,9 @@ pub fn Lobby.run(edit self, edit tx: Tx, id: ClientId, command: Command, now: Mo
   claim if command is :play(password) {
     succeeds == (seat is none) and (fails or @has_paired(id, password, now, old self))
   }
+
+  // **Own place.** No other command costs anyone their place in line.
+  claim command is :play(_) or identical(@waiting, old @waiting)
 
   // A refused command changes nothing, even before its edits are dropped.
   claim if fails { @has_same_rows(old self) }
@@ -350,6 +358,8 @@ pub fn Lobby.check_clock(edit self, edit tx: Tx, id: ClientId, now: MonotonicTim
       }
     }
   }
+
+  claim identical(@waiting, old @waiting)
 
   // It's the bank to move that loses.
   claim before Lobby.forfeit(lobby, _, loser, _) {

@@ -94,6 +94,16 @@ test "a waiting client keeps its place while others come, push and go" {
   })
 }
 
+test "a waiting client keeps its place while it reads, or is refused" {
+  lines = each("rules\nhelp\n", "board\nmoves\ntry l4\nl4\nresign\n", "paly\n\n")
+  with_server(() => {
+    connect(["ann", "bob"])
+    expect send("ann", "play\n{lines}").starts_with(waiting)
+    expect send("bob", "play\n").starts_with("The game begins. You are East.\n")
+    expect receive("ann").starts_with("The game begins. You are West.\n")
+  })
+}
+
 test "clients that ask at once each get one seat" {
   with_server(() => {
     clients = ["ann", "bob", "cy", "di"]
