@@ -326,6 +326,19 @@ test "a newcomer who begins with a typo is told to connect again" {
   })
 }
 
+test "after any command, even a refused one, a typo is only refused" {
+  command = each("rules", "help", "play", "board", "moves", "resign", "l4", "try l4")
+  with_server(() => {
+    connect(["ann"])
+    for _ in 0..2 {
+      expect send("ann", "{command}\n") != ""
+      expect send("ann", "paly\n") == not_a_command and send("ann", "push z9\n") == no_such_cell
+    }
+
+    expect send("ann", "play\n") == waiting
+  })
+}
+
 type Entry = command(Request) | push(Text) | other(Text) | too_long
 
 type Request = play | moves | board | resign | rules | help | quit
