@@ -1,15 +1,7 @@
 # Notes
 
 ## Open questions
-SPEC.md is a brief, so most of the game's detail was decided here. README.md has the rules as a player needs them. These choices are the ones that the owner may want to change.
-
-- **A push erodes three cells, where the spec says "a cell".** On a hex board, a river that trades one cell for another never gets longer unless it touches itself, so it could never grow a loop. A bend therefore erodes the cell straight beyond it, and also the one on each side that keeps the river unbroken.
-- **How short can an oxbow be?** A shortcut that skips one or two cells has only clipped a corner, so those cells become silt. Three or more become a lake.
-- **Where do farms come from?** Each bank starts with three, and silt that outlasts the next push becomes one. Otherwise a loop is nearly always cut off before it has a farm inside.
-- **When does a game end?** After twelve pushes each, or sooner if no bend can be pushed.
-- **What is a position?** All that's on the board: the river, silt, farms and lakes. Whose turn it is doesn't count.
-- **Should a game outlive a connection, or the server?** Today it doesn't. There are no accounts, and nothing is saved.
-- **Should a player who stops reading forfeit?** They do, once their output has been stuck for a minute. With no limit, they could keep their seat as a silent player does.
+None.
 
 ## What must always hold
 1. The river is one unbroken path from the source to the sea, and never visits a cell twice.
@@ -25,6 +17,8 @@ SPEC.md is a brief, so most of the game's detail was decided here. README.md has
 11. Every farm or lake that a push washes away or hands over is named in its news.
 
 ## Other rules that a player would notice
+- Each bank starts with three farms.
+- A position is all that's on the board: the river, silt, farms and lakes. Whose turn it is doesn't count.
 - Case, extra spaces and blank lines don't matter, in any alphabet, though the capital of i is always I. Accents do matter, but not how they're encoded.
 - A line that isn't a command, or whose cell doesn't exist, closes the connection if no command has come before it. The refusal is then followed by a goodbye that says how to begin. Once any command has come, even one that was refused, such a line is only refused.
 - A connection that begins as a web browser's does, with HTTP, TLS or STUN, is closed with no reply.
@@ -35,4 +29,4 @@ SPEC.md is a brief, so most of the game's detail was decided here. README.md has
 - `play` while waiting replaces the earlier request. After a game, both players can type `play` again.
 - The news, `try` and `moves` give a push's effects in this order: the cells eroded, the farms and then the lake washed away, each new oxbow, and the farms and then the lake handed to West, and then to East. Cells that are washed away are in the order eroded, and those handed over in reading order. An eroded cell of lake is washed away, and never handed over, even if it ends up in a new oxbow.
 - `try` and `moves` work on either player's turn, and the opponent isn't told.
-- At a shutdown, clients are told so, and unfinished games have no result. Commands that have already arrived are still answered, as far as a limit of four seconds allows, but a game ends as soon as either player's connection does.
+- At a shutdown, clients are told so, and unfinished games have no result, unless a player's time runs out before either connection has ended. Commands that have already arrived are still answered, as far as a limit of four seconds allows, but a game ends as soon as either player's connection does.
