@@ -61,6 +61,7 @@ A command that isn't allowed gets one line that begins with `Refused:`. Leaving 
 - From each cell, the water then goes on to the furthest cell downstream that it touches. All that a shortcut skips is abandoned as one stretch.
 - The bend becomes silt. Every other cell that the water leaves is in just one abandoned stretch, which becomes lake if it has three cells or more, and otherwise silt. A new lake is all on one bank.
 - Any other dry cell keeps what it had, except that silt becomes a farm.
+- A farm or a lake that isn't eroded either stays its owner's, or is in the list of those handed to the other bank. Putting those lists and the eroded cells into the news is only tested.
 
 **A game**
 - West goes first, and the banks take turns. Every legal push that's made in turn is accepted, and done as it was asked for. Any other is refused, and leaves the game as it was.
@@ -70,15 +71,21 @@ A command that isn't allowed gets one line that begins with `Refused:`. Leaving 
 **The lobby**
 - Both players of every game are clients that are still in the lobby, and each has that one seat. When a client leaves the lobby, its game ends, and no other does. The lobby hands back all that it had yet to be sent.
 - Any client that isn't playing can ask for a game. It becomes East in a new one with whoever was waiting on the same word, or else waits on that word. Nobody else is moved.
+- A client that's waiting keeps its place through any command but `play`, and when others leave or run out of time.
 - No command changes or ends a game that its client isn't playing in. In its own game, a client can push only for its own bank, and only a push or a resignation changes that game. A push ends it just when no legal push is left. A refused command changes nothing.
+
+**The clock**
+- A game's first turn starts when it does, and each later one at the push before it, with the whole limit: 10 minutes, or 24 hours if the game was begun with a word. No other command changes the time that's left.
+- Checking a client's clock ends a game just when it's that client's turn there and the whole limit has gone by, and it's that client's bank that loses. That the clock is checked on time is only tested.
 
 The game's rules are proved to make a push and reach a verdict without a panic or a hang. The lobby's proofs are about calls that return, so they don't rule those out. The proofs stop at the lobby's edge, and don't cover the connections or any text.
 
 ## What's only tested
 - The board's shape and which cells touch, which the proofs build on, and the position that a game starts from. Random games are compared with a separate, plain version of the rules.
-- The text that players see. The news of a push, previews, the list of moves, the drawing, the scores and the result are compared with that plain version in random games. The rest, such as the reason for a refusal, has examples.
+- The text that players see. The news of a push, previews, the list of moves, the drawing, the scores and the result are compared with that plain version in random games, and every farm or lake that a player loses is looked for in the news. The rest, such as the reason for a refusal, has examples.
 - That a line is read as the right command and run for the client that sent it, and that when a connection ends, its client leaves the lobby and is sent the rest of its news.
-- Which spellings count as the same word, that a waiting client keeps its place while others come, go and push, who is told what, who wins a forfeit, the limits on time and on a line's size, and shutdowns. Those tests run the server on a simulated network, with clients that act at once.
+- That the warning and the loss come on time, with one result for both players, whatever they type and even if they stop reading.
+- Which spellings count as the same word, that a waiting client keeps its place when others connect, who is told what, who wins when a player resigns or leaves, what follows a typo, the limits on silence and on a line, and shutdowns. Those tests run the server on a simulated network, with clients that act at once.
 - The built server plays 200 games at once, beside a client that never reads, and then shuts down cleanly. It turns a newcomer away when it's full, and exits with 1 if its port is taken.
 
 ## What's checked at run time
