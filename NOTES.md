@@ -26,6 +26,7 @@ None.
 - A client that leaves the server's output stuck for a minute, by not reading it, is dropped, and forfeits any game.
 - A push that comes just as the time runs out either counts or is refused, and both players hear the same. If the server is held up for the whole of the last minute, the result comes with no warning.
 - A client that's playing or waiting is never dropped for silence, so a waiting one can keep its place for any length of time. Any other is dropped 30 minutes after its last line or the end of its last game, whichever is later. A line that it has begun by then still gets its five minutes.
+- On a full server, a client that has sent nothing since it connected, five seconds or more ago, is dropped to make room for a newcomer.
 - `play` while waiting replaces the earlier request. After a game, both players can type `play` again.
 - The news, `try` and `moves` give a push's effects in this order: the cells eroded, the farms and then the lake washed away, each new oxbow, and the farms and then the lake handed to West, and then to East. Cells that are washed away are in the order eroded, and those handed over in reading order. An eroded cell of lake is washed away, and never handed over, even if it ends up in a new oxbow.
 - `try` and `moves` work on either player's turn, and the opponent isn't told.

@@ -71,7 +71,7 @@ A command that isn't allowed gets one line that begins with `Refused:`. Leaving 
 **The lobby**
 - Both players of every game are clients that are still in the lobby, and each has that one seat. When a client leaves the lobby, its game ends, and no other does. The lobby hands back all that it had yet to be sent.
 - Any client that isn't playing can ask for a game. It becomes East in a new one with whoever was waiting on the same word, or else waits on that word. Nobody else is moved.
-- A client that's waiting keeps its place through any command but `play`, and when others leave or run out of time.
+- Until it leaves the lobby, a client that's waiting keeps its place through any command but `play`, and when others leave or run out of time.
 - No command changes or ends a game that its client isn't playing in. In its own game, a client can push only for its own bank, and only a push or a resignation changes that game. A push ends it just when no legal push is left. A refused command changes nothing.
 
 **The clock**
@@ -86,7 +86,7 @@ The game's rules are proved to make a push and reach a verdict without a panic o
 - That a line is read as the right command and run for the client that sent it, and that when a connection ends, its client leaves the lobby and is sent the rest of its news.
 - That the warning and the loss come on time, with one result for both players, whatever they type and even if they stop reading.
 - Which spellings count as the same word, that a waiting client keeps its place when others connect, who is told what, who wins when a player resigns or leaves, what follows a typo, the limits on silence and on a line, and shutdowns. Those tests run the server on a simulated network, with clients that act at once.
-- The built server plays 200 games at once, beside a client that never reads, and then shuts down cleanly. It turns a newcomer away when it's full, and exits with 1 if its port is taken.
+- The built server plays 200 games at once, beside a client that never reads, and then shuts down cleanly. When it's full, it drops a client that has never typed anything, or else turns the newcomer away. It exits with 1 if its port is taken.
 
 ## What's checked at run time
 - That the opening's river is a sound one.

@@ -4,6 +4,7 @@
 import exec
 import net
 import settings
+import tasks
 
 // Half of the memory is for connections, at 128 KB each.
 const memory = "16M"
@@ -29,12 +30,22 @@ fn main() {
     panic("a second server on the same port didn't exit with 1")
   }
 
+  // These have said nothing for over five seconds, so they make room for the clients below.
+  var silent = List<net.Conn>()
+  for _ in 0..slots { silent.push(net.connect("127.0.0.1", port)) }
+  for client in silent { expect_reply(client, "Welcome to Oxbow.") }
+  _ = tasks.sleep(6s)
+
   var clients = List<net.Conn>()
   for number in 0..slots {
     client = net.connect("127.0.0.1", port)
     client.add("play {number}\n".bytes)
     expect_reply(client, "Waiting for an opponent.\n")
     clients.push(client)
+  }
+
+  for client in silent {
+    expect_reply(client, "The server is full. Try again later.\n")
   }
 
   late = net.connect("127.0.0.1", port)
