@@ -343,10 +343,13 @@ type Entry = command(Request) | push(Text) | other(Text) | too_long
 
 type Request = play | moves | board | resign | rules | help | quit
 
-test "whatever a newcomer types, it's never hung up on without a goodbye" (entries: List<Entry>) {
+test "whatever a newcomer types, only a browser is hung up on without a goodbye" (
+  entries: List<Entry>,
+) {
   with_server(() => {
     connect(["ann"])
-    for entry in entries {
+    since = checkpoint()
+    for count, entry in entries {
       line = match entry {
         :command(request) => "{request.name}"
         :push(cell) => "push {cell}"
@@ -355,9 +358,26 @@ test "whatever a newcomer types, it's never hung up on without a goodbye" (entri
       }
 
       reply = write_bytes("ann", "{line}\n", 1s)
-      expect reply.is_closed() == last_line(reply.bytes().utf8_lossy()).contains("Goodbye.")
+      if since.was_logged("a session started with HTTP, TLS or STUN") {
+        expect count == 0 and reply.is_closed() and reply.bytes().is_empty()
+      } else {
+        expect reply.is_closed() == last_line(reply.bytes().utf8_lossy()).contains("Goodbye.")
+      }
+
       if reply.is_closed() { break }
     }
+  })
+}
+
+test "a first line that looks like a browser's gets no reply, and a later one is only refused" {
+  (line, refusal) = each(("GET / HTTP/1.1\r\n", not_a_command), ("push  HTTP/\n", no_such_cell))
+  with_server(() => {
+    connect(["ann", "bob"])
+    reply = write_bytes("ann", line, 1s)
+    expect reply.is_closed() and reply.bytes().is_empty()
+
+    expect send("bob", "play\n") == waiting
+    expect send("bob", line) == refusal
   })
 }
 
