@@ -1,7 +1,7 @@
 # Notes
 
 ## Open questions
-None.
+- Should a client that types `play` during practice still be told `Type practice to play the computer while you wait.`? The ticket makes no exception, so it is, though `practice` would be refused just then.
 
 ## What must always hold
 1. The river is one unbroken path from the source to the sea, and never visits a cell twice.
@@ -15,6 +15,10 @@ None.
 9. Nobody can keep an opponent waiting for a push beyond the limit, whatever they type.
 10. Nobody loses on time before the limit, or on the other's turn, and a game has only one result.
 11. Every farm or lake that a push washes away or hands over is named in its news.
+12. The computer pushes only on its own turn in its own game, and always makes one of the best legal pushes for its level.
+13. Nobody is in two games at once, and practice never costs anyone their place in line.
+14. A player whose practice was interrupted can't push or resign in the new game until they've typed `ready`.
+15. Games between people stay quick while the computer thinks.
 
 ## Other rules that a player would notice
 - Each bank starts with three farms.
@@ -25,9 +29,13 @@ None.
 - A line of more than 256 bytes closes the connection, as does one that's still unfinished five minutes after it began.
 - A client that leaves the server's output stuck for a minute, by not reading it, is dropped, and forfeits any game.
 - A push that comes just as the time runs out either counts or is refused, and both players hear the same. If the server is held up for the whole of the last minute, the result comes with no warning.
-- A client that's playing or waiting is never dropped for silence, so a waiting one can keep its place for any length of time. Any other is dropped 30 minutes after its last line or the end of its last game, whichever is later. A line that it has begun by then still gets its five minutes.
+- A client that's playing a person or waiting for one is never dropped for silence, so a waiting one can keep its place for any length of time. Any other, even in practice, is dropped 30 minutes after its last line or the end of its last game, whichever is later. A line that it has begun by then still gets its five minutes.
 - On a full server, a client that has sent nothing since it connected, five seconds or more ago, is dropped to make room for a newcomer.
 - `play` while waiting replaces the earlier request. After a game, both players can type `play` again.
+- `practice` takes at most one level and one bank, so `practice easy easy` isn't a command.
+- Lines typed while the computer thinks, about a push or a hint, are answered afterward, in order. Being paired doesn't wait for it: the push is never made, and the hint is refused, as in any game against a person.
+- A hint is chosen at random among hard's best pushes, so asking again may name another.
+- `ready` is only needed in the game that interrupted the practice. Once that's over, there's nothing to be ready for.
 - The news, `try` and `moves` give a push's effects in this order: the cells eroded, the farms and then the lake washed away, each new oxbow, and the farms and then the lake handed to West, and then to East. Cells that are washed away are in the order eroded, and those handed over in reading order. An eroded cell of lake is washed away, and never handed over, even if it ends up in a new oxbow.
 - `try` and `moves` work on either player's turn, and the opponent isn't told.
 - At a shutdown, clients are told so, and unfinished games have no result, unless a player's time runs out before either connection has ended. Commands that have already arrived are still answered, as far as a limit of four seconds allows, but a game ends as soon as either player's connection does.
