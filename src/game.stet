@@ -92,6 +92,13 @@ pub fn Game.play(edit self, player: Bank, bend: Cell) -> Push {
   push
 }
 
+// The game as it would be after a legal push.
+pub fn Game.after(self, bend: Cell) -> Game {
+  var later = copy self
+  _ = later.play(@turn(), bend) catch _ { panic("the push is legal") }
+  later
+}
+
 // From upstream to downstream.
 pub fn Game.legal_pushes(self) -> List<Push> {
   // It lists every legal push, and no other.

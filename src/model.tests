@@ -112,3 +112,25 @@ pub fn Board.score(self, side: Int) -> Int {
     else => 1
   })
 }
+
+// West's lead after `depth` more pushes, if West pushes to raise it and East to lower it.
+fn outlook(boards: List<Board>, depth: Int) -> Int {
+  leads = if depth == 0 { [] } else { outlooks(boards, depth).map(((_, lead)) => lead) }
+  now = boards[boards.size - 1]
+  best_of(boards, leads) else now.score(-1) - now.score(1)
+}
+
+fn outlooks(boards: List<Board>, depth: Int) -> List<(Spot, Int)> {
+  allowed(boards).map(((bend, outcome)) => (bend, outlook(boards + [outcome.board], depth - 1)))
+}
+
+fn best_of(boards: [Board], leads: [Int]) -> Int? {
+  if boards.size % 2 == 1 { leads.max() } else { leads.min() }
+}
+
+// The names of the best pushes for whoever's turn it is, found by trying every line of play.
+pub fn best_pushes(boards: List<Board>, depth: Int) -> List<Text> {
+  options = outlooks(boards, depth)
+  best = best_of(boards, options.map(((_, lead)) => lead))
+  options.filter(((_, lead)) => lead == best).map(((bend, _)) => name_of(bend))
+}

@@ -235,6 +235,9 @@ pub fn Position.score(self, bank: Bank) -> Int {
   hex.all_cells.sum(cell => @points_for(bank, cell))
 }
 
+// How many points `bank` is ahead by. It's negative if `bank` is behind.
+pub fn Position.lead(self, bank: Bank) -> Int { @score(bank) - @score(bank.opposite()) }
+
 fn Position.points_for(self, bank: Bank, cell: Cell) -> u8 {
   if @bank_of(cell) == bank { @points_at(cell) } else { 0 }
 }
