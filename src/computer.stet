@@ -1,4 +1,5 @@
-// How the computer finds its best pushes.
+// How the computer chooses a push.
+import random
 import ./game { Game }
 import ./hex { Cell }
 import ./position { Push }
@@ -13,8 +14,18 @@ pub table Level | depth: Int {
 // No lead is this large, even if a bank had the whole board as lake.
 const unreachable_lead = 1000
 
+// A push, with the game and the level that it was chosen for.
+pub type Choice { pub readonly game: Game, pub readonly level: Level, pub readonly bend: Cell }
+
+// This can take a good part of a second. `seed` decides among pushes that are equally good.
+pub fn choose(game: Game, level: Level, seed: u64) -> Choice {
+  var rng = random.new(seed)
+  bend = rng.choice(best_bends(game, level)) else panic("the game isn't over")
+  Choice { game, level, bend }
+}
+
 // The pushes that are equally the best for the bank to move. There are none if the game is over.
-pub fn best_bends(game: Game, level: Level) -> List<Cell> {
+fn best_bends(game: Game, level: Level) -> List<Cell> {
   var bends = List<Cell>(), best = -unreachable_lead
   for push in pushes_to_try(game, level.depth) {
     // The bound is one short of the best, to tell a push that's as good from one that's worse.

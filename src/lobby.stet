@@ -1,8 +1,11 @@
 // Who is connected, who is waiting for a game, and who is playing whom. Nothing here waits or
 // touches a socket: what a client is told goes into its outbox, which its own task sends.
+part practice
+
 import shared_state { SharedState, Table, Tx, Visitor }
 import tasks
 import ./banks { Bank }
+import ./computer { Choice, Level }
 import ./game { Game }
 import ./hex { Cell }
 import ./manual
@@ -25,6 +28,7 @@ fn Match.player(self, bank: Bank) -> ClientId {
 
 data Seat { match_id: MatchId, bank: Bank }
 
+// Practice isn't one of these, since it goes on beside browsing or waiting.
 type Activity = browsing | waiting(password: Text) | playing(Seat)
 
 // An outbox needs no limit. It's emptied before each of its client's commands, and an opponent can
@@ -35,6 +39,7 @@ pub type Lobby {
   clients: Table<ClientId, Client> = Table(),
   waiting: Table<Text, ClientId> = Table(),  // by password
   matches: Table<MatchId, Match> = Table(),
+  practices: Table<ClientId, Practice> = Table(),
   arrivals: Int = 0,
   matches_started: Int = 0,
 }
@@ -70,6 +75,7 @@ fn Lobby.visit_tables(edit self, edit visitor: Visitor) {
   @clients.visit(edit visitor)
   @waiting.visit(edit visitor)
   @matches.visit(edit visitor)
+  @practices.visit(edit visitor)
 }
 
 pub fn new() -> SharedState<Lobby> { shared_state.new(Lobby {}, Lobby.visit_tables) }
@@ -140,11 +146,12 @@ pub fn Lobby.depart(edit self, edit tx: Tx, id: ClientId, is_shutdown: Bool = fa
     :playing(seat) => @forfeit(edit tx, seat, "has left")
   }
 
+  @practices.remove(id)
   @clients.remove(id)
   unsent
 }
 
-// Whether the client is in a game or waiting for one, and so has a reason to be silent.
+// Whether the client is playing a person or waiting for one, and so has a reason to be silent.
 pub fn Lobby.is_seated(self, id: ClientId) -> Bool { @clients.at(id).activity is not :browsing }
 
 // ## Commands
@@ -186,6 +193,8 @@ pub fn Lobby.run(edit self, edit tx: Tx, id: ClientId, command: Command, now: Mo
 
   match command {
     :play(password) => @find_opponent(edit tx, id, password, now)
+    :practice(level, bank) => @start_practice(edit tx, id, level, bank)
+    :in_game(game_command) if @practices.has(id) => @run_in_practice(edit tx, id, game_command)
     :in_game(game_command) => @run_in_game(edit tx, id, game_command, now)
     :rules => @tell(edit tx, id, manual.rules)
     :help => @tell(edit tx, id, manual.help)
@@ -206,6 +215,7 @@ fn Lobby.find_opponent(edit self, edit tx: Tx, id: ClientId, password: Str, now:
   if @waiting.get(password) is some(opponent) {
     prove opponent != id and (old @waiting).get(password) == opponent
     @stop_waiting(opponent)
+    for player in [opponent, id] { @interrupt_practice(edit tx, player) }
     clock = TurnClock { pace: turn_clock.pace_for(password), started: now }
     @start_match(edit tx, west: opponent, east: id, clock)
   } else {

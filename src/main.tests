@@ -327,7 +327,7 @@ test "a newcomer who begins with a typo is told to connect again" {
 }
 
 test "after any command, even a refused one, a typo is only refused" {
-  command = each("rules", "help", "play", "board", "moves", "resign", "l4", "try l4")
+  command = each("rules", "help", "play", "practice", "board", "moves", "resign", "l4", "try l4")
   with_server(() => {
     connect(["ann"])
     for _ in 0..2 {
@@ -341,7 +341,7 @@ test "after any command, even a refused one, a typo is only refused" {
 
 type Entry = command(Request) | push(Text) | other(Text) | too_long
 
-type Request = play | moves | board | resign | rules | help | quit
+type Request = play | practice | moves | board | resign | rules | help | quit
 
 test "whatever a newcomer types, only a browser is hung up on without a goodbye" (
   entries: List<Entry>,
@@ -529,7 +529,7 @@ test "a shutdown tells the players, and doesn't wait for them" {
 test "a shutdown tells a client that isn't playing, whatever it last did" {
   with_server(() => {
     connect(["ann"])
-    _ = send("ann", each("", "help\n", "play\n"))
+    _ = send("ann", each("", "help\n", "play\n", "practice\n"))
     since = checkpoint()
     send_sigterm()
     expect since.exit_codes() == [0] and checkpoint().at - since.at < 1000
@@ -853,5 +853,131 @@ test "whatever comes just as the time runs out, both hear the same, and at most 
     expect heard.any(text => text.contains("Refused: ")) == heard[0].contains(west_is_late)
     wait(2m)
     expect news() == ("", "")
+  })
+}
+
+// ## Practice
+
+const already_playing = "Refused: you're already in a game.\n"
+const not_playing = "Refused: you aren't in a game.\n"
+
+fn pushes_in(heard: Str) -> List<Str> { heard.lines().filter(line => line.contains(" pushes ")) }
+
+// Makes the first push that's listed until the game is over, and returns all that was heard.
+fn play_out(client: Str, take heard: Text) -> Text {
+  while last_line(heard).starts_with("Your move") {
+    bend = last_line(heard).words().get(7) else panic("no push is listed")
+    heard.add(send(client, "{bend}\n"))
+  }
+
+  heard
+}
+
+test "practice is heard just as a game against a person is, but for its first two lines" {
+  with_server(() => {
+    connect(["ann", "bob", "cy"])
+    _ = (send("ann", "play\n"), send("bob", "play\n"))
+    start = receive("ann").lines()[2..].join("\n")
+    expect send("cy", "practice\n") == """
+      Practice begins. You are West.
+      The computer plays East, at medium. Take your time.
+      {start}
+
+      """
+
+    // What's sent with a push is answered after the computer's.
+    looks = "moves\ntry s9\ntry m7\nm7\nboard\npractice\nresign\nboard\n"
+    pushed = send("ann", "l4\n")
+    _ = send("bob", "j4\n")
+    answered = receive("ann")
+    expect last_line(answered).starts_with("Your move, West (push 3 of 24):")
+    expect send("cy", "l4\n{looks}") == pushed + answered + send("ann", looks)
+  })
+}
+
+test "the computer answers at the level that was asked for" {
+  (level, answer) = each(("medium", "g7"), ("hard", "j8"))
+  with_server(() => {
+    connect(["ann"])
+    expect send("ann", "practice {level}\n").contains("The computer plays East, at {level}.")
+    expect pushes_in(send("ann", "i7\n")) == ["West pushes i7.", "East pushes {answer}."]
+  })
+}
+
+test "the computer pushes first if it's West" {
+  with_server(() => {
+    connect(["ann"])
+    heard = send("ann", "practice hard east\n")
+    expect heard.starts_with(
+      "Practice begins. You are East.\nThe computer plays West, at hard. Take your time.\n"
+    )
+    expect heard.contains("\nWest to move (push 1 of 24).\nWest pushes h4.\n")
+    expect last_line(heard).starts_with("Your move, East (push 2 of 24): ")
+    expect send("ann", "resign\n") == "Game over: East resigns, so West wins.\n"
+  })
+}
+
+test "the computer makes each of its best pushes in some games, and no other" {
+  set_time_limit(120s)
+  with_server(() => {
+    connect(["ann"])
+    var firsts = Set<Text>()
+    for _ in 0..200 {
+      firsts.add(pushes_in(send("ann", "PRACTICE East easy\nresign\n")).join(" "))
+    }
+
+    expect firsts == Set.of("n2 l4 q7 s9 r10".words().map(bend => "West pushes {bend}."))
+  })
+}
+
+test "a practice game is played to its result, whoever has the last push" {
+  bank = each("west", "east")
+  with_server(() => {
+    connect(["ann"])
+    heard = play_out("ann", send("ann", "practice easy {bank}\n"))
+    expect last_line(heard).starts_with("Game over: ") and heard.count("Game over") == 1
+    expect pushes_in(heard).size == 24
+    for count, line in pushes_in(heard) { expect line.starts_with(["West", "East"][count % 2]) }
+    expect send("ann", "board\n") == not_playing
+    expect send("ann", "practice\n").starts_with("Practice begins.")
+  })
+}
+
+test "practice takes only a level and a bank, and can't begin during any game" {
+  with_server(() => {
+    start_game("ann", "bob")
+    connect(["cy"])
+    for _ in 0..2 {
+      _ = send("cy", "practice\n")
+      expect send("cy", "practice easy hard\npractice otter\n") == not_a_command.repeat(2)
+    }
+
+    for client in ["ann", "cy"] { expect send(client, "practice east\n") == already_playing }
+  })
+}
+
+test "clients that practice at once each have a game of their own" {
+  with_server(() => {
+    games = [("ann", "h4", "i3"), ("bob", "i7", "g7"), ("cy", "l4", "j4")]
+    connect(["ann", "bob", "cy"])
+    heard = simulate(only: [], () => tasks.map(games, ((name, bend, _)) => {
+      send(name, "practice\n{bend}\n") + receive(name)
+    }))
+
+    for at, (_, bend, answer) in games {
+      expect pushes_in(heard[at]) == ["West pushes {bend}.", "East pushes {answer}."]
+    }
+  })
+}
+
+test "practice has no time limit, but a silent client is dropped after 30 minutes" {
+  with_server(() => {
+    connect(["ann"])
+    start = checkpoint()
+    _ = send("ann", each("practice\n", "practice east\n"))
+    wait_until(start, 30m - 1s)
+    expect send_briefly("ann", "") == ""
+    wait_until(start, 30m + 1s)
+    expect send_briefly("ann", "") == dropped
   })
 }

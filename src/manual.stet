@@ -1,22 +1,36 @@
 // What the server says about itself, so that a player needs nothing but a connection.
 import ./banks { Bank }
+import ./computer { Level }
 import ./game
 import ./position { Terrain }
 import ./turn_clock { Pace }
 
-pub const welcome: Str = "Welcome to Oxbow. Type play to find a game, or rules, or help."
+pub const welcome: Str =
+  "Welcome to Oxbow. Type play to find a game, or practice, or rules, or help."
+
+const how_to_push: Str =
+  "On your turn, type the name of a bend to push it. Type moves to compare them."
 
 pub fn game_begins(bank: Bank, pace: Pace) -> Text {
   """
     The game begins. You are {bank.title}.
     You have {pace.words} for each push.
-    On your turn, type the name of a bend to push it. Type moves to compare them.
+    {how_to_push}
+    """
+}
+
+pub fn practice_begins(bank: Bank, level: Level) -> Text {
+  """
+    Practice begins. You are {bank.title}.
+    The computer plays {bank.opposite().title}, at {level.name}. Take your time.
+    {how_to_push}
     """
 }
 
 pub const help: Str = """
   play        Play the next person who asks.
   play WORD   Play the next person who gives the same word.
+  practice    Play the computer. Add easy, medium or hard, and west or east.
   push CELL   Push a bend, as in push g5, or just g5.
   try CELL    See what a push would do, without making it.
   moves       List every legal push, and what it would score.

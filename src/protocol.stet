@@ -1,9 +1,12 @@
 // Parses a client's line into a command.
 import unicode
+import ./banks { Bank }
+import ./computer { Level }
 import ./hex { Cell }
 
 pub type Command =
   | play(password: Text)  // The password is empty for a game with anyone.
+  | practice(level: Level, bank: Bank)
   | in_game(GameCommand)
   | rules
   | help
@@ -16,9 +19,12 @@ pub type ParseError = unknown_command | no_such_cell
 // Case and extra spaces don't matter, since people type these lines.
 pub fn parse(line: [u8]) -> Command {
   text = line.utf8() else fail ParseError.unknown_command
-  match unicode.words(unicode.name_key(text)) {
+  key = unicode.name_key(text)
+  words = unicode.words(key)
+  match words {
     ["play"] => :play("")
     ["play", password] => :play(password)
+    ["practice", ..] => parse_practice(words[1..])
     ["push", name] => :in_game(:push(parse_cell(name)))
     ["try", name] => :in_game(:preview(parse_cell(name)))
     ["moves"] => :in_game(:moves)
@@ -32,10 +38,34 @@ pub fn parse(line: [u8]) -> Command {
   }
 }
 
+// There may be a level and a bank, in either order.
+fn parse_practice(choices: [Str]) -> Command {
+  var level: Level? = none, bank: Bank? = none
+  for word in choices {
+    if level is none and Level.from_name(word) is some(named) {
+      level = named
+    } else if bank is none and Bank.from_name(word) is some(named) {
+      bank = named
+    } else {
+      fail ParseError.unknown_command
+    }
+  }
+
+  :practice(level else :medium, bank else :west)
+}
+
 fn parse_cell(name: Str) -> Cell { hex.parse_cell(name) else fail ParseError.no_such_cell }
 
 expect parse("  PLAY  Otter ") == :play("otter")
 expect parse("play résumé") != parse("play resume")
+expect parse("practice") == :practice(:medium, :west)
+expect parse("practice east") == :practice(:medium, :east)
+expect parse("practice easy") == :practice(:easy, :west)
+expect parse("PRACTICE East  hard") == :practice(:hard, :east)
+expect parse("practice hard east") == :practice(:hard, :east)
+expect parse("practice easy easy") fails :unknown_command
+expect parse("practice west east") fails :unknown_command
+expect parse("practice easy west now") fails :unknown_command
 expect parse("G5") == parse("push g5")
 expect parse("push g4") fails :no_such_cell
 expect parse("play with me") fails :unknown_command

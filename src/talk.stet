@@ -1,9 +1,11 @@
 // Handles one connection: it passes each line to the lobby, and sends what the lobby has to say.
+import cores
 import net
 import shared_state
 import tasks
 import unicode
 import server/listener
+import ./computer { Choice }
 import ./game { Illegal }
 import ./lobby { ClientId, SharedLobby }
 import ./protocol { Command }
@@ -65,6 +67,11 @@ fn answer_lines(edit connection: listener.Connection, id: ClientId) {
   var has_sent_command = false
   loop {
     send_output(edit connection, id)
+    if shared_state.read(SharedLobby, state => state.is_computers_turn(id)) {
+      push_for_computer(edit connection, id)
+      continue
+    }
+
     line = read_line_or_output(edit connection, id, has_sent_command) else continue
     if unicode.trim(line.utf8_lossy()).is_empty() { continue }
 
@@ -91,6 +98,27 @@ fn run(id: ClientId, command: Command) {
       CannotPush(error) => refusals.for_river(error)
     })
   }
+}
+
+fn push_for_computer(edit connection: listener.Connection, id: ClientId) {
+  choice = think(edit connection, id) else return
+  shared_state.change(SharedLobby, (state, tx) => state.push_for_computer(edit tx, id, choice))
+}
+
+// Chooses a push in the client's practice, on another thread. Its next line isn't read meanwhile.
+// Returns none if it isn't practicing, or no longer is.
+fn think(edit connection: listener.Connection, id: ClientId) -> Choice? {
+  connection.flush()
+  practice = shared_state.read(SharedLobby, state => state.practice(id)) else return none
+  seed = u64(Random.below(Int.max_value()))
+  choice = tasks.cancel_on_wake(lobby.practice_interrupted(id), () => {
+    cores.compute(() => computer.choose(practice.game, practice.level, seed))
+  })
+
+  if not shared_state.read(SharedLobby, state => state.is_practicing(id)) { return none }
+
+  // Nothing else stops the computer but the end of a shutdown.
+  choice else fail listener.EndReason.draining
 }
 
 fn refuse(id: ClientId, reason: Str) { tell(id, "Refused: {reason}.") }
