@@ -221,7 +221,7 @@ fn Lobby.find_opponent(edit self, edit tx: Tx, id: ClientId, password: Str, now:
   } else {
     @waiting.put(password, id)
     @clients.at_to_edit(id).activity = :waiting(password)
-    @tell(edit tx, id, "Waiting for an opponent.")
+    @tell(edit tx, id, manual.waiting)
   }
 }
 

@@ -1,6 +1,17 @@
 // With few clients and passwords, random steps often meet.
 type Person = ann | bob | cy | di
-type Action = play | play_friend | push | play_out | resign | stall | reconnect | shut_out
+
+type Action =
+  | play
+  | play_friend
+  | practice
+  | computer_pushes
+  | push
+  | play_out
+  | resign
+  | stall
+  | reconnect
+  | shut_out
 
 // A refused command's edits are dropped, as `shared_state.change` drops them.
 fn Lobby.attempt(edit self, id: ClientId, command: Command, now: MonotonicTime) {
@@ -30,6 +41,10 @@ fn Lobby.expect_consistent(self) {
     }
   }
 
+  for id in @practices.keys() {
+    expect @seat(id) is none and @practices.at(id).game.verdict() is none
+  }
+
   expect @clients.count((_, client) => client.activity is :waiting(_)) == @waiting.size()
   expect @clients.count((_, client) => client.activity is :playing(_)) == 2 * @matches.size()
 }
@@ -43,11 +58,18 @@ test "nobody is left in a game alone, and nothing is kept once all have gone" (
 
   for (person, action) in steps {
     id = ids[Int(person)]
+    place = copy lobby.clients.at(id).activity
     match action {
       :play => lobby.attempt(id, :play(""), now)
       :play_friend => lobby.attempt(id, :play("otter"), now)
+      :practice => lobby.attempt(id, :practice(:easy, :east), now)
+      :computer_pushes => if lobby.practice(id) is some(held) {
+        lobby.push_for_computer(edit tx, id, computer.choose(held.game, held.level, 0))
+      }
       :push => if lobby.seat(id) is some(seat) {
         lobby.attempt(id, lobby.first_legal_push(seat), now)
+      } else if lobby.practice(id) is some(held) {
+        lobby.attempt(id, :in_game(:push(held.game.legal_pushes()[0].bend)), now)
       }
       :play_out => while lobby.seat(id) is some(seat) {
         mover = lobby.player(seat.match_id, lobby.matches.at(seat.match_id).game.turn())
@@ -69,8 +91,35 @@ test "nobody is left in a game alone, and nothing is kept once all have gone" (
     }
 
     lobby.expect_consistent()
+    if place is :waiting(_) and action is :practice | :computer_pushes | :push | :resign {
+      expect lobby.clients.at(id).activity == place
+    }
   }
 
   for id in ids { _ = lobby.depart(edit tx, id) }
   expect lobby.clients.is_empty() and lobby.waiting.is_empty() and lobby.matches.is_empty()
+  expect lobby.practices.is_empty()
+}
+
+test "the computer makes a choice only on its own turn, in the game that it was made for" {
+  var lobby = Lobby {}, tx = Tx.for_test(), now = Clock.monotonic()
+  (ann, bob) = (lobby.arrive(edit tx), lobby.arrive(edit tx))
+  opening = computer.choose(Game(), :easy, 0)
+  lobby.run(edit tx, ann, :practice(:easy, :west), now)
+  lobby.run(edit tx, bob, :practice(:medium, :east), now)
+  for id in [ann, bob] {
+    lobby.push_for_computer(edit tx, id, opening)
+    expect lobby.practices.at(id).game.pushes_made() == 0
+  }
+
+  lobby.run(edit tx, ann, :in_game(:push(Game().legal_pushes()[0].bend)), now)
+  lobby.push_for_computer(edit tx, ann, opening)
+  expect lobby.practices.at(ann).game.pushes_made() == 1
+
+  // Bob's computer was still thinking when his game against Ann began.
+  late = computer.choose(Game(), :medium, 0)
+  for id in [bob, ann] { lobby.run(edit tx, id, :play(""), now) }
+  _ = lobby.take_output(bob)
+  lobby.push_for_computer(edit tx, bob, late)
+  expect not lobby.has_output(bob)
 }

@@ -6,7 +6,7 @@ import server/scenarios {
 
 with scenarios
 
-const waiting = "Waiting for an opponent.\n"
+const waiting = "Waiting for an opponent.\nType practice to play the computer while you wait.\n"
 const dropped = "You've been silent for too long. Goodbye.\n"
 
 fn with_server(scenario: fn()) {
@@ -979,5 +979,84 @@ test "practice has no time limit, but a silent client is dropped after 30 minute
     expect send_briefly("ann", "") == ""
     wait_until(start, 30m + 1s)
     expect send_briefly("ann", "") == dropped
+  })
+}
+
+// ## Practice while waiting
+
+const practice_ends = "You have an opponent, so your practice ends here.\n"
+const west_begins = "The game begins. You are West.\n"
+const east_begins = "The game begins. You are East.\n"
+
+test "a waiting client can practice for hours, and keeps its place" {
+  with_server(() => {
+    connect(["ann"])
+    _ = send("ann", each("play\npractice\n", "practice\nplay\n"))
+    wait(2h, jumps: 10)
+    expect receive("ann") == ""
+    expect pushes_in(send("ann", "l4\n")) == ["West pushes l4.", "East pushes j4."]
+    connect(["bob"])
+    expect send("bob", "play\n").starts_with(east_begins)
+    expect receive("ann").starts_with(practice_ends + west_begins)
+  })
+}
+
+test "a waiting client keeps its place however its practice games end" {
+  request = each("play\n", "play otter\n")
+  with_server(() => {
+    connect(["ann", "bob"])
+    _ = send("ann", request)
+    for bank in ["west", "east"] { _ = play_out("ann", send("ann", "practice easy {bank}\n")) }
+    expect send("ann", "practice\nresign\n").ends_with("Game over: West resigns, so East wins.\n")
+
+    expect send("bob", request).starts_with(east_begins)
+    heard = receive("ann")
+    expect heard.starts_with(west_begins) and last_line(heard).starts_with("Your move, West")
+    _ = take_turns("n2")
+  })
+}
+
+test "a client that leaves its practice gives up its place too" {
+  with_server(() => {
+    connect(["ann", "bob"])
+    _ = send("ann", "play\npractice\n")
+    if each(true, false) { close("ann") } else { expect send("ann", "quit\n") == "Goodbye.\n" }
+    wait(1s)
+    expect send("bob", "play\n") == waiting
+  })
+}
+
+test "practice goes on after play until someone comes, and then ends for both with no result" {
+  request = each("play\n", "play otter\n")
+  with_server(() => {
+    connect(["ann", "bob"])
+    _ = (send("ann", "practice\n"), send("bob", "practice\n"))
+    expect send("ann", request) == waiting
+    expect pushes_in(send("ann", "l4\n")) == ["West pushes l4.", "East pushes j4."]
+
+    (bob, ann) = (send("bob", request), receive("ann"))
+    expect ann.starts_with(practice_ends + west_begins)
+    expect bob.starts_with(practice_ends + east_begins)
+    expect last_line(bob) == "West to move (push 1 of 24)."
+      and not (ann + bob).contains("Game over")
+
+    // Neither practice comes back.
+    _ = (send("bob", "resign\n"), receive("ann"))
+    for client in ["ann", "bob"] { expect send(client, "board\n") == not_playing }
+  })
+}
+
+test "the computer never pushes after the practice has been interrupted" {
+  with_server(() => {
+    connect(["ann", "bob"])
+    _ = send("ann", "play\n")
+    (ann, bob) = simulate(only: [], () => {
+      tasks.all(() => send("ann", "practice east\n"), () => send("bob", "play\n"))
+    })
+
+    (_, since) = (ann + receive("ann")).cut_text(west_begins)
+    expect since is some(heard) and pushes_in(heard).is_empty()
+    expect pushes_in(bob + receive("bob")).is_empty()
+    expect last_line(send("bob", "board\n")) == "West to move (push 1 of 24)."
   })
 }

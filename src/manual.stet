@@ -8,6 +8,11 @@ import ./turn_clock { Pace }
 pub const welcome: Str =
   "Welcome to Oxbow. Type play to find a game, or practice, or rules, or help."
 
+pub const waiting: Str = """
+  Waiting for an opponent.
+  Type practice to play the computer while you wait.
+  """
+
 const how_to_push: Str =
   "On your turn, type the name of a bend to push it. Type moves to compare them."
 
