@@ -19,8 +19,9 @@ pub shared port SharedLobby = SharedState<Lobby>
 pub type ClientId = distinct Int
 type MatchId = distinct Int
 
-// A game in progress, its players, and the clock of the one whose turn it is.
-data Match { game: Game, west: ClientId, east: ClientId, clock: TurnClock }
+// A game in progress, its players, and the clock of the one whose turn it is. `unready` is a player
+// who was paired in the middle of practice, and whose next push may still be meant for that.
+data Match { game: Game, west: ClientId, east: ClientId, clock: TurnClock, unready: Bank? }
 
 fn Match.player(self, bank: Bank) -> ClientId {
   if bank is :west { @west } else { @east }
@@ -196,6 +197,7 @@ pub fn Lobby.run(edit self, edit tx: Tx, id: ClientId, command: Command, now: Mo
     :practice(level, bank) => @start_practice(edit tx, id, level, bank)
     :in_game(game_command) if @practices.has(id) => @run_in_practice(edit tx, id, game_command)
     :in_game(game_command) => @run_in_game(edit tx, id, game_command, now)
+    :ready => @get_ready(edit tx, id)
     :rules => @tell(edit tx, id, manual.rules)
     :help => @tell(edit tx, id, manual.help)
     :quit => @tell(edit tx, id, "Goodbye.")
@@ -215,9 +217,12 @@ fn Lobby.find_opponent(edit self, edit tx: Tx, id: ClientId, password: Str, now:
   if @waiting.get(password) is some(opponent) {
     prove opponent != id and (old @waiting).get(password) == opponent
     @stop_waiting(opponent)
+
+    // The client who has just typed `play` isn't halfway through a push.
+    unready = if @practices.has(opponent) { some(Bank.west) } else { none }
     for player in [opponent, id] { @interrupt_practice(edit tx, player) }
     clock = TurnClock { pace: turn_clock.pace_for(password), started: now }
-    @start_match(edit tx, west: opponent, east: id, clock)
+    @start_match(edit tx, west: opponent, east: id, clock, unready)
   } else {
     @waiting.put(password, id)
     @clients.at_to_edit(id).activity = :waiting(password)
@@ -257,6 +262,8 @@ fn Lobby.run_in_game(
   claim every other: MatchId { own?.match_id == other or @keeps_game(other, old self) }
 
   :playing(seat) = @clients.at(id).activity else fail SeatError.not_playing
+  if command is :push(_) | :resign and not @is_ready(seat) { fail SeatError.not_ready }
+
   match command {
     :push(bend) => @push(edit tx, seat, bend, now)
     :preview(bend) => @tell(edit tx, id, view.preview(@matches.at(seat.match_id).game, bend))
@@ -266,9 +273,26 @@ fn Lobby.run_in_game(
   }
 }
 
+fn Lobby.get_ready(edit self, edit tx: Tx, id: ClientId) {
+  :playing(seat) = @clients.at(id).activity else fail SeatError.nothing_to_be_ready_for
+  if @is_ready(seat) { fail SeatError.nothing_to_be_ready_for }
+
+  @matches.at_to_edit(seat.match_id).unready = none
+  @show_board(edit tx, seat.match_id, seat.bank)
+}
+
+fn Lobby.is_ready(self, seat: Seat) -> Bool { @matches.at(seat.match_id).unready != seat.bank }
+
 // ## Matches
 
-fn Lobby.start_match(edit self, edit tx: Tx, west: ClientId, east: ClientId, clock: TurnClock) {
+fn Lobby.start_match(
+  edit self,
+  edit tx: Tx,
+  west: ClientId,
+  east: ClientId,
+  clock: TurnClock,
+  unready: Bank?,
+) {
   proved require west != east
   proved require activity(@clients, west) == :browsing and activity(@clients, east) == :browsing
   claim @has_new_game(west, east, clock)
@@ -282,13 +306,16 @@ fn Lobby.start_match(edit self, edit tx: Tx, west: ClientId, east: ClientId, clo
 
   @matches_started += 1
   id = MatchId(@matches_started)
-  @matches.put(id, Match { game: Game(), west, east, clock })
+  @matches.put(id, Match { game: Game(), west, east, clock, unready })
   @clients.at_to_edit(west).activity = :playing(Seat { match_id: id, bank: :west })
   @clients.at_to_edit(east).activity = :playing(Seat { match_id: id, bank: :east })
   tx.wake_all(turn_started(west))
   for bank in Bank.all {
     @tell(edit tx, @player(id, bank), manual.game_begins(bank, clock.pace))
     @show_board(edit tx, id, bank)
+    if unready == bank {
+      @tell(edit tx, @player(id, bank), "Type ready to start playing.")
+    }
   }
 }
 

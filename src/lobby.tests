@@ -6,6 +6,7 @@ type Action =
   | play_friend
   | practice
   | computer_pushes
+  | ready
   | push
   | play_out
   | resign
@@ -66,6 +67,7 @@ test "nobody is left in a game alone, and nothing is kept once all have gone" (
       :computer_pushes => if lobby.practice(id) is some(held) {
         lobby.push_for_computer(edit tx, id, computer.choose(held.game, held.level, 0))
       }
+      :ready => lobby.attempt(id, :ready, now)
       :push => if lobby.seat(id) is some(seat) {
         lobby.attempt(id, lobby.first_legal_push(seat), now)
       } else if lobby.practice(id) is some(held) {
@@ -73,6 +75,7 @@ test "nobody is left in a game alone, and nothing is kept once all have gone" (
       }
       :play_out => while lobby.seat(id) is some(seat) {
         mover = lobby.player(seat.match_id, lobby.matches.at(seat.match_id).game.turn())
+        lobby.attempt(mover, :ready, now)
         lobby.run(edit tx, mover, lobby.first_legal_push(seat), now)
       }
       :resign => lobby.attempt(id, :in_game(:resign), now)
@@ -91,7 +94,7 @@ test "nobody is left in a game alone, and nothing is kept once all have gone" (
     }
 
     lobby.expect_consistent()
-    if place is :waiting(_) and action is :practice | :computer_pushes | :push | :resign {
+    if place is :waiting(_) and action is :practice | :computer_pushes | :ready | :push | :resign {
       expect lobby.clients.at(id).activity == place
     }
   }

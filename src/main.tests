@@ -327,7 +327,8 @@ test "a newcomer who begins with a typo is told to connect again" {
 }
 
 test "after any command, even a refused one, a typo is only refused" {
-  command = each("rules", "help", "play", "practice", "board", "moves", "resign", "l4", "try l4")
+  command =
+    each("rules", "help", "play", "practice", "ready", "board", "moves", "resign", "l4", "try l4")
   with_server(() => {
     connect(["ann"])
     for _ in 0..2 {
@@ -341,7 +342,7 @@ test "after any command, even a refused one, a typo is only refused" {
 
 type Entry = command(Request) | push(Text) | other(Text) | too_long
 
-type Request = play | practice | moves | board | resign | rules | help | quit
+type Request = play | practice | moves | board | resign | ready | rules | help | quit
 
 test "whatever a newcomer types, only a browser is hung up on without a goodbye" (
   entries: List<Entry>,
@@ -1040,6 +1041,9 @@ test "practice goes on after play until someone comes, and then ends for both wi
     expect last_line(bob) == "West to move (push 1 of 24)."
       and not (ann + bob).contains("Game over")
 
+    // Only the one who didn't see it coming has to get ready.
+    expect ann.ends_with(type_ready) and send("bob", "ready\n") == nothing_to_be_ready_for
+
     // Neither practice comes back.
     _ = (send("bob", "resign\n"), receive("ann"))
     for client in ["ann", "bob"] { expect send(client, "board\n") == not_playing }
@@ -1058,5 +1062,99 @@ test "the computer never pushes after the practice has been interrupted" {
     expect since is some(heard) and pushes_in(heard).is_empty()
     expect pushes_in(bob + receive("bob")).is_empty()
     expect last_line(send("bob", "board\n")) == "West to move (push 1 of 24)."
+  })
+}
+
+// ## Being interrupted
+
+const type_ready = "Type ready to start playing.\n"
+const not_ready = "Refused: your game against a person has begun (type ready).\n"
+const nothing_to_be_ready_for = "Refused: there's nothing to be ready for.\n"
+
+// Bob interrupts Ann's practice. Returns when their game began, and what each heard of it.
+fn interrupt_practice() -> (Checkpoint, Text, Text) {
+  connect(["ann", "bob"])
+  expect pushes_in(send("ann", "play\npractice\nl4\n")).size == 2
+  start = checkpoint()
+  bob = send("bob", "play\n")
+  (start, receive("ann"), bob)
+}
+
+test "a game that interrupts practice begins as usual, but for a line before and a line after" {
+  with_server(() => {
+    (_, ann, bob) = interrupt_practice()
+    connect(["cy", "di"])
+    _ = send("cy", "play\n")
+    expect bob == send("di", "play\n")
+    expect ann == practice_ends + receive("cy") + type_ready
+  })
+}
+
+test "a player who was interrupted can look, but can't push or resign until ready" {
+  with_server(() => {
+    (_, start, _) = interrupt_practice()
+    opening = send("ann", "board\n")
+    expect start.ends_with(opening + type_ready)
+    look = send("ann", "moves\ntry l4\nhelp\n")
+    expect look.contains("That was only a preview.") and not look.contains("Refused")
+    expect send("ann", "play\npractice\n") == already_playing.repeat(2)
+    expect send("bob", "ready\nn2\n") == nothing_to_be_ready_for + "Refused: it isn't your turn.\n"
+    expect send("ann", "n2\npush a7\nresign\n") == not_ready.repeat(3)
+
+    expect send("ann", "ready\n") == opening and receive("bob") == ""
+    expect send("ann", "ready\n") == nothing_to_be_ready_for
+    expect last_line(take_turns("n2").0) == "East to move (push 2 of 24)."
+    expect send("ann", "resign\n") == "Game over: West resigns, so East wins.\n"
+  })
+}
+
+test "the clock runs from the game's start, whether or not the player gets ready" {
+  with_server(() => {
+    (start, _, _) = interrupt_practice()
+    wait_until(start, 5m)
+    _ = send("ann", each("", "ready\n"))
+    expect_news_at(start, 9m, ann: warning, bob: "")
+    expect_news_at(start, 10m, ann: west_is_late, bob: west_is_late)
+  })
+}
+
+test "there's nothing to be ready for outside a game, in practice or in a later game" {
+  with_server(() => {
+    _ = interrupt_practice()
+    expect send("bob", "resign\n") == "Game over: East resigns, so West wins.\n"
+    _ = receive("ann")
+    for line in ["", "practice\n", "resign\n", "play\n"] {
+      expect send("ann", "{line}ready\n").ends_with(nothing_to_be_ready_for)
+    }
+
+    _ = (send("bob", "play\n"), receive("ann"))
+    expect send("ann", "ready\n") == nothing_to_be_ready_for
+    _ = take_turns("n2")
+  })
+}
+
+test "what was typed for the practice never counts in the new game, whenever it arrives" {
+  line = each("n2\n", "n2\nl12\n", "resign\n")
+  with_server(() => {
+    connect(["ann", "bob"])
+    _ = send("ann", "play\npractice\n")
+    (ann, bob) =
+      simulate(only: [], () => tasks.all(() => send("ann", line), () => send("bob", "play\n")))
+    expect (bob + receive("bob")).ends_with("West to move (push 1 of 24).\n")
+
+    // Each line was either in time for the practice, or refused.
+    heard = ann + receive("ann")
+    expect heard.count("West pushes ") + heard.count("West resigns") + heard.count(not_ready)
+      == line.count("\n")
+  })
+}
+
+test "a push that was half typed when the game began is refused" {
+  with_server(() => {
+    connect(["ann", "bob"])
+    _ = send("ann", "play\npractice\nn")
+    _ = send("bob", "play\n")
+    expect receive("ann").ends_with(type_ready)
+    expect send("ann", "2\n") == not_ready and receive("bob") == ""
   })
 }

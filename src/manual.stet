@@ -41,6 +41,7 @@ pub const help: Str = """
   moves       List every legal push, and what it would score.
   board       Show the board again.
   resign      Give up the game.
+  ready       Start playing, once an opponent has interrupted your practice.
   rules       Explain the game.
   help        Show this list.
   quit        Leave. If you're in a game, you lose it.

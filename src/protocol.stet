@@ -8,6 +8,7 @@ pub type Command =
   | play(password: Text)  // The password is empty for a game with anyone.
   | practice(level: Level, bank: Bank)
   | in_game(GameCommand)
+  | ready
   | rules
   | help
   | quit
@@ -30,6 +31,7 @@ pub fn parse(line: [u8]) -> Command {
     ["moves"] => :in_game(:moves)
     ["board"] => :in_game(:board)
     ["resign"] => :in_game(:resign)
+    ["ready"] => :ready
     ["rules"] => :rules
     ["help"] => :help
     ["quit"] => :quit

@@ -3,7 +3,7 @@ import ./game { Illegal }
 import ./protocol { ParseError }
 import ./river { CannotPush }
 
-pub type SeatError = not_playing | already_playing
+pub type SeatError = not_playing | already_playing | not_ready | nothing_to_be_ready_for
 
 pub table for_line(error: ParseError) -> Str {
   :unknown_command => "that isn't a command (help lists them)"
@@ -11,8 +11,10 @@ pub table for_line(error: ParseError) -> Str {
 }
 
 pub table for_seat(error: SeatError) -> Str {
-  :not_playing     => "you aren't in a game"
-  :already_playing => "you're already in a game"
+  :not_playing             => "you aren't in a game"
+  :already_playing         => "you're already in a game"
+  :not_ready               => "your game against a person has begun (type ready)"
+  :nothing_to_be_ready_for => "there's nothing to be ready for"
 }
 
 pub table for_game(error: Illegal) -> Str {
