@@ -197,6 +197,7 @@ pub fn Lobby.run(edit self, edit tx: Tx, id: ClientId, command: Command, now: Mo
     :practice(level, bank) => @start_practice(edit tx, id, level, bank)
     :in_game(game_command) if @practices.has(id) => @run_in_practice(edit tx, id, game_command)
     :in_game(game_command) => @run_in_game(edit tx, id, game_command, now)
+    :hint => @allow_hint(id)
     :ready => @get_ready(edit tx, id)
     :rules => @tell(edit tx, id, manual.rules)
     :help => @tell(edit tx, id, manual.help)

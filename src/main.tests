@@ -327,8 +327,19 @@ test "a newcomer who begins with a typo is told to connect again" {
 }
 
 test "after any command, even a refused one, a typo is only refused" {
-  command =
-    each("rules", "help", "play", "practice", "ready", "board", "moves", "resign", "l4", "try l4")
+  command = each(
+    "rules",
+    "help",
+    "play",
+    "practice",
+    "hint",
+    "ready",
+    "board",
+    "moves",
+    "resign",
+    "l4",
+    "try l4",
+  )
   with_server(() => {
     connect(["ann"])
     for _ in 0..2 {
@@ -342,7 +353,7 @@ test "after any command, even a refused one, a typo is only refused" {
 
 type Entry = command(Request) | push(Text) | other(Text) | too_long
 
-type Request = play | practice | moves | board | resign | ready | rules | help | quit
+type Request = play | practice | moves | board | resign | hint | ready | rules | help | quit
 
 test "whatever a newcomer types, only a browser is hung up on without a goodbye" (
   entries: List<Entry>,
@@ -1099,6 +1110,7 @@ test "a player who was interrupted can look, but can't push or resign until read
     expect look.contains("That was only a preview.") and not look.contains("Refused")
     expect send("ann", "play\npractice\n") == already_playing.repeat(2)
     expect send("bob", "ready\nn2\n") == nothing_to_be_ready_for + "Refused: it isn't your turn.\n"
+    expect send("ann", "hint\n") == no_hints
     expect send("ann", "n2\npush a7\nresign\n") == not_ready.repeat(3)
 
     expect send("ann", "ready\n") == opening and receive("bob") == ""
@@ -1156,5 +1168,52 @@ test "a push that was half typed when the game began is refused" {
     _ = send("bob", "play\n")
     expect receive("ann").ends_with(type_ready)
     expect send("ann", "2\n") == not_ready and receive("bob") == ""
+  })
+}
+
+// ## Hints
+
+const no_hints = "Refused: hints are only for practice.\n"
+
+test "a hint is hard's push, and changes nothing" {
+  with_server(() => {
+    connect(["ann"])
+    _ = send("ann", "practice hard east\n")
+    before = send("ann", "board\n")
+    expect send("ann", "hint\nboard\n") == "Hint: push n10.\n{before}"
+  })
+}
+
+test "a hint is hard's at any level, and leaves the computer at its own" {
+  with_server(() => {
+    connect(["ann"])
+    _ = send("ann", "practice {each("easy", "medium")}\n")
+    expect send("ann", "hint\n") == "Hint: push h4.\n"
+    expect pushes_in(send("ann", "h4\n")) == ["West pushes h4.", "East pushes i3."]
+  })
+}
+
+test "a hint is refused against a person, and outside a game" {
+  with_server(() => {
+    start_game("ann", "bob")
+    for player in ["ann", "bob"] { expect send(player, "hint\n") == no_hints }
+    connect(["cy"])
+    expect send("cy", "hint\nplay\nhint\n") == not_playing + waiting + not_playing
+  })
+}
+
+test "a hint that's asked for as an opponent comes is given before the new game, or refused" {
+  set_time_limit(120s)
+  with_server(() => {
+    connect(["ann", "bob"])
+    _ = send("ann", "play\npractice\n")
+    (ann, _) =
+      simulate(only: [], () => tasks.all(() => send("ann", "hint\n"), () => send("bob", "play\n")))
+    heard = ann + receive("ann")
+    if heard.contains("Hint") {
+      expect heard.starts_with("Hint: push h4.\n{practice_ends}") and heard.ends_with(type_ready)
+    } else {
+      expect heard.starts_with(practice_ends) and heard.ends_with(type_ready + no_hints)
+    }
   })
 }

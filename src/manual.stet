@@ -39,6 +39,7 @@ pub const help: Str = """
   push CELL   Push a bend, as in push g5, or just g5.
   try CELL    See what a push would do, without making it.
   moves       List every legal push, and what it would score.
+  hint        In practice, see a push that the computer would make at hard.
   board       Show the board again.
   resign      Give up the game.
   ready       Start playing, once an opponent has interrupted your practice.

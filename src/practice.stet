@@ -40,6 +40,12 @@ fn Lobby.run_in_practice(edit self, edit tx: Tx, id: ClientId, command: GameComm
   }
 }
 
+// The lobby only refuses hints. The client's task thinks of one, and gives it.
+fn Lobby.allow_hint(self, id: ClientId) {
+  if @clients.at(id).activity is :playing(_) { fail SeatError.not_practice }
+  if not @practices.has(id) { fail SeatError.not_playing }
+}
+
 // Does nothing unless the choice is for the client's practice as it is now, and so the computer's
 // to make. The practice may have been interrupted since it began to think.
 pub fn Lobby.push_for_computer(edit self, edit tx: Tx, id: ClientId, choice: Choice) {

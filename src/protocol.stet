@@ -8,6 +8,7 @@ pub type Command =
   | play(password: Text)  // The password is empty for a game with anyone.
   | practice(level: Level, bank: Bank)
   | in_game(GameCommand)
+  | hint
   | ready
   | rules
   | help
@@ -31,6 +32,7 @@ pub fn parse(line: [u8]) -> Command {
     ["moves"] => :in_game(:moves)
     ["board"] => :in_game(:board)
     ["resign"] => :in_game(:resign)
+    ["hint"] => :hint
     ["ready"] => :ready
     ["rules"] => :rules
     ["help"] => :help

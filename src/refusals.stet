@@ -3,7 +3,12 @@ import ./game { Illegal }
 import ./protocol { ParseError }
 import ./river { CannotPush }
 
-pub type SeatError = not_playing | already_playing | not_ready | nothing_to_be_ready_for
+pub type SeatError =
+  | not_playing
+  | already_playing
+  | not_practice
+  | not_ready
+  | nothing_to_be_ready_for
 
 pub table for_line(error: ParseError) -> Str {
   :unknown_command => "that isn't a command (help lists them)"
@@ -13,6 +18,7 @@ pub table for_line(error: ParseError) -> Str {
 pub table for_seat(error: SeatError) -> Str {
   :not_playing             => "you aren't in a game"
   :already_playing         => "you're already in a game"
+  :not_practice            => "hints are only for practice"
   :not_ready               => "your game against a person has begun (type ready)"
   :nothing_to_be_ready_for => "there's nothing to be ready for"
 }

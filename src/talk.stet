@@ -5,7 +5,7 @@ import shared_state
 import tasks
 import unicode
 import server/listener
-import ./computer { Choice }
+import ./computer { Choice, Level }
 import ./game { Illegal }
 import ./lobby { ClientId, SharedLobby }
 import ./protocol { Command }
@@ -84,7 +84,7 @@ fn answer_lines(edit connection: listener.Connection, id: ClientId) {
     }
 
     has_sent_command = true
-    run(id, command)
+    if command is :hint { give_hint(edit connection, id) } else { run(id, command) }
     if command is :quit { return }
   }
 }
@@ -105,14 +105,22 @@ fn push_for_computer(edit connection: listener.Connection, id: ClientId) {
   shared_state.change(SharedLobby, (state, tx) => state.push_for_computer(edit tx, id, choice))
 }
 
-// Chooses a push in the client's practice, on another thread. Its next line isn't read meanwhile.
-// Returns none if it isn't practicing, or no longer is.
-fn think(edit connection: listener.Connection, id: ClientId) -> Choice? {
+fn give_hint(edit connection: listener.Connection, id: ClientId) {
+  match think(edit connection, id, level: :hard) {
+    some(choice) => tell(id, "Hint: push {choice.bend}.")
+    none => run(id, :hint)  // The lobby says why there's none.
+  }
+}
+
+// Chooses a push in the client's practice, at its level unless another is given. Other clients are
+// served meanwhile, but this one's next line waits. Returns none if it isn't practicing, or no
+// longer is.
+fn think(edit connection: listener.Connection, id: ClientId, level: Level? = none) -> Choice? {
   connection.flush()
   practice = shared_state.read(SharedLobby, state => state.practice(id)) else return none
   seed = u64(Random.below(Int.max_value()))
   choice = tasks.cancel_on_wake(lobby.practice_interrupted(id), () => {
-    cores.compute(() => computer.choose(practice.game, practice.level, seed))
+    cores.compute(() => computer.choose(practice.game, level else practice.level, seed))
   })
 
   if not shared_state.read(SharedLobby, state => state.is_practicing(id)) { return none }
