@@ -38,4 +38,4 @@
 - `ready` is only needed in the game that interrupted the practice. Once that's over, there's nothing to be ready for.
 - The news, `try` and `moves` give a push's effects in this order: the cells eroded, the farms and then the lake washed away, each new oxbow, and the farms and then the lake handed to West, and then to East. Cells that are washed away are in the order eroded, and those handed over in reading order. An eroded cell of lake is washed away, and never handed over, even if it ends up in a new oxbow.
 - `try` and `moves` work on either player's turn, and the opponent isn't told.
-- At a shutdown, clients are told so, and unfinished games have no result, unless a player's time runs out before either connection has ended. Commands that have already arrived are still answered, as far as a limit of four seconds allows, but a game ends as soon as either player's connection does.
+- At a shutdown, clients are told so, and unfinished games have no result, unless a player's time runs out before either connection has ended. Commands that have already arrived are still answered, as far as a limit of four seconds allows, but a game ends as soon as either player's connection does. The computer stops thinking, so a client that's waiting for its push or a hint is only told of the shutdown, and its later lines aren't answered.

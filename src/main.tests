@@ -994,6 +994,29 @@ test "practice has no time limit, but a silent client is dropped after 30 minute
   })
 }
 
+test "a shutdown doesn't wait for the computer, and gives practice no result" {
+  with_server(() => {
+    connect(["ann"])
+
+    // She doesn't read yet, so the server hasn't come to the last line when it's told to stop.
+    last = each("l4", "hint")
+    _ = write_bytes("ann", "practice\n{"rules\n".repeat(200)}{last}\n", 0s)
+    since = checkpoint()
+    (_, heard) = tasks.all(
+      () => send_sigterm(),
+      () => {
+        wait(200ms)
+        receive_rest("ann")
+      },
+    )
+
+    expect since.exit_codes() == [0] and heard.ends_with("The server is shutting down.\n")
+    expect heard.count("West goes first.") == 200
+    expect pushes_in(heard).has("West pushes l4.") == (last == "l4")
+    expect not ["East pushes", "Hint", "Game over"].any(words => heard.contains(words))
+  })
+}
+
 // ## Practice while waiting
 
 const practice_ends = "You have an opponent, so your practice ends here.\n"

@@ -16,11 +16,15 @@ const max_line_size = 256
 const line_timeout = 5m
 const browsing_timeout = 30m
 
+// How soon the computer notices a shutdown while it's thinking.
+const shutdown_check_interval = 100ms
+
 pub const options: listener.Options = listener.Options {
   idle_timeout: browsing_timeout,
   read_timeout: line_timeout,
   request_read_timeout: line_timeout,  // Otherwise each byte would start the time again.
   shutdown_timeout: 4s,
+  queues_new_callers: false,  // On one CPU, they'd wait for as long as the computer was thinking.
   files_per_connection: 0,
   memory_per_connection: 128 << 10,  // Most of this is its half of a game's history.
   limits: tasks.Limits { cpu: :per_slice(10s), memory: 4 << 20 },
@@ -118,15 +122,27 @@ fn give_hint(edit connection: listener.Connection, id: ClientId) {
 fn think(edit connection: listener.Connection, id: ClientId, level: Level? = none) -> Choice? {
   connection.flush()
   practice = shared_state.read(SharedLobby, state => state.practice(id)) else return none
+  if listener.is_stopping() { fail listener.EndReason.draining }
+
   seed = u64(Random.below(Int.max_value()))
-  choice = tasks.cancel_on_wake(lobby.practice_interrupted(id), () => {
-    cores.compute(() => computer.choose(practice.game, level else practice.level, seed))
-  })
+  choice = tasks.cancel_when(
+    () => cores.compute(() => computer.choose(practice.game, level else practice.level, seed)),
+    () => wait_for_interruption(id),
+  )
 
-  if not shared_state.read(SharedLobby, state => state.is_practicing(id)) { return none }
-
-  // Nothing else stops the computer but the end of a shutdown.
+  if not is_practicing(id) { return none }
   choice else fail listener.EndReason.draining
+}
+
+// Returns once the computer should stop thinking, because the practice or the server is ending.
+fn wait_for_interruption(id: ClientId) {
+  while is_practicing(id) and not listener.is_stopping() and not tasks.is_canceled() {
+    _ = lobby.practice_interrupted(id).wait(shutdown_check_interval)
+  }
+}
+
+fn is_practicing(id: ClientId) -> Bool {
+  shared_state.read(SharedLobby, state => state.is_practicing(id))
 }
 
 fn refuse(id: ClientId, reason: Str) { tell(id, "Refused: {reason}.") }
