@@ -3,7 +3,9 @@
 // Serves Oxbow, a board game for two, to clients that send and show lines of text.
 
 import cli
+import cores
 import net
+import semaphore
 import tasks
 import server/listener
 import ./lobby { SharedLobby }
@@ -16,7 +18,7 @@ data Options is cli.Cli {
 // The exit code is 2 for a bad option, and 1 for any other failure.
 fn main() {
   Options { listen: address } = cli.read<Options>("oxbow")
-  with SharedLobby = lobby.new() {
+  with SharedLobby = lobby.new(), talk.Searches = semaphore.Semaphore.new(cores.count()) {
     has_listened = listener.serve(
       address.host,
       address.port,

@@ -1,6 +1,7 @@
 // Handles one connection: it passes each line to the lobby, and sends what the lobby has to say.
 import cores
 import net
+import semaphore
 import shared_state
 import tasks
 import unicode
@@ -24,11 +25,14 @@ pub const options: listener.Options = listener.Options {
   read_timeout: line_timeout,
   request_read_timeout: line_timeout,  // Otherwise each byte would start the time again.
   shutdown_timeout: 4s,
-  queues_new_callers: false,  // On one CPU, they'd wait for as long as the computer was thinking.
   files_per_connection: 0,
-  memory_per_connection: 128 << 10,  // Most of this is its half of a game's history.
+  memory_per_connection: 128 << 10,  // Most of this is a game's history.
   limits: tasks.Limits { cpu: :per_slice(10s), memory: 4 << 20 },
 }
+
+// Clients take turns at the computer. Many searches at once could use up the memory, and on one CPU
+// the listener would keep newcomers waiting.
+pub shared port Searches = semaphore.Semaphore
 
 // However the connection ends, even in a panic, this is dropped and the client leaves the lobby.
 unique type Presence { id: ClientId } cleanup depart(id)
@@ -121,17 +125,24 @@ fn give_hint(edit connection: listener.Connection, id: ClientId) {
 // longer is.
 fn think(edit connection: listener.Connection, id: ClientId, level: Level? = none) -> Choice? {
   connection.flush()
-  practice = shared_state.read(SharedLobby, state => state.practice(id)) else return none
+  if not is_practicing(id) { return none }
   if listener.is_stopping() { fail listener.EndReason.draining }
 
-  seed = u64(Random.below(Int.max_value()))
   choice = tasks.cancel_when(
-    () => cores.compute(() => computer.choose(practice.game, level else practice.level, seed)),
+    () => semaphore.with_permit(Searches, () => search(id, level)) catch tasks.CancelReason(_) {
+      none
+    },
     () => wait_for_interruption(id),
   )
 
   if not is_practicing(id) { return none }
   choice else fail listener.EndReason.draining
+}
+
+fn search(id: ClientId, level: Level?) -> Choice? {
+  practice = try shared_state.read(SharedLobby, state => state.practice(id))
+  seed = u64(Random.below(Int.max_value()))
+  cores.compute(() => computer.choose(practice.game, level else practice.level, seed))
 }
 
 // Returns once the computer should stop thinking, because the practice or the server is ending.

@@ -17,6 +17,20 @@ fn expect_reply(client: net.Conn, expected: Str) {
   }
 }
 
+// Makes the last push that's listed, until the game is two thirds over.
+fn practice(client: net.Conn) {
+  client.add("practice easy\n".bytes)
+  loop {
+    var heard = Text()
+    while not (heard.contains("Your move") and heard.ends_with("\n")) {
+      heard.add((client.next() else panic("the server hung up")).utf8_lossy())
+    }
+
+    if heard.contains("(push 17 of 24)") { return }
+    client.add("{heard.words().last() else panic("no push is listed")}\n".bytes)
+  }
+}
+
 fn main() {
   program = Env.get("PROGRAM") else panic("PROGRAM isn't set")
   port = settings.port("PORT") else panic("PORT isn't set")
@@ -52,7 +66,12 @@ fn main() {
   expect_reply(late, "The server is full. Try again later.\n")
   if late.next() is not none { panic("the server kept a client that it had no room for") }
 
-  // Nobody who was waiting has lost their place to the newcomer.
+  // There isn't the memory to think about all of these at once.
+  for client in clients { practice(client) }
+  for client in clients { client.add("hint\n".bytes) }
+  for client in clients { expect_reply(client, "Hint: push ") }
+
+  // Nobody who was waiting has lost their place to the newcomer, or by practicing.
   for number in 0..slots by 2 { clients[number + 1].add("play {number}\n".bytes) }
   for client in clients { expect_reply(client, "The game begins.") }
   _ = take server  // This kills it.
