@@ -94,6 +94,9 @@ pub fn Game.play(edit self, player: Bank, bend: Cell) -> Push {
 
 // The game as it would be after a legal push.
 pub fn Game.after(self, bend: Cell) -> Game {
+  proved require @allows(bend)
+  claim @position().pushed(bend) returns push and identical(result.history, @history + [push.after])
+
   var later = copy self
   _ = later.play(@turn(), bend) catch _ { panic("the push is legal") }
   later
