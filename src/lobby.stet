@@ -57,6 +57,10 @@ pub type Lobby {
       @matches.get(seat.match_id) is some(held) and held.player(seat.bank) == id
     }
   }
+  // **One game.** Whoever is practicing is connected, and isn't playing a person too.
+  claim every id: ClientId {
+    if @practices.has(id) { activity(@clients, id) is some(:browsing | :waiting(_)) }
+  }
   // Those who can be paired are just those who are connected and waiting.
   claim every id: ClientId {
     if activity(@clients, id) is some(:waiting(password)) { @waiting.get(password) == id }
@@ -108,7 +112,7 @@ pub fn Lobby.tell(edit self, edit tx: Tx, id: ClientId, message: Str) {
 pub fn Lobby.arrive(edit self, edit tx: Tx) -> ClientId {
   // A newcomer never inherits another client's seat.
   claim not (old @clients).has(result) and activity(@clients, result) == :browsing
-  claim identical(@matches, old @matches)
+  claim identical(@matches, old @matches) and identical(@practices, old @practices)
 
   @arrivals += 1
   id = ClientId(@arrivals)
@@ -132,7 +136,8 @@ pub fn Lobby.depart(edit self, edit tx: Tx, id: ClientId, is_shutdown: Bool = fa
     }
   }
 
-  // Anyone else who was waiting still is.
+  // Anyone else who was waiting or practicing still is.
+  claim @keeps_other_practices(id, old self)
   claim every password: Text {
     (old @waiting).get(password) == id or @waiting.get(password) == (old @waiting).get(password)
   }
@@ -166,18 +171,51 @@ pub fn Lobby.run(edit self, edit tx: Tx, id: ClientId, command: Command, now: Mo
     }
   }
 
-  // **Own turn.** A push is accepted just when it's legal, and it's the turn of the client's bank.
+  // Nor anyone else's practice, unless it pairs with them.
+  claim command is :play(_) or @keeps_other_practices(id, old self)
+
+  // **Own turn.** A push is accepted just when it's legal, it's the turn of the client's bank, and
+  // the client is ready.
   spec seat = (old self).seat_of(id)
+  spec practice = (old @practices).get(id)
   claim if command is :in_game(:push(bend)) {
-    succeeds == (seat is some(own) and (old self).may_push(own, bend))
+    succeeds
+      == if practice is some(held) {
+        held.may_push(held.bank, bend)
+      } else {
+        seat is some(own) and (old self).may_push(own, bend)
+      }
   }
 
-  // Only a push or a resignation changes the client's own game, or its clock.
+  // **Ready first.** A player who was interrupted can't push or resign, and can always get ready.
+  spec is_unready = seat is some(own) and (old self).is_unready(own)
+  claim if is_unready and command is :in_game(:push(_) | :resign) { fails }
+  claim if command is :ready { succeeds == is_unready }
+
+  // Only a push or a resignation changes the client's own game, or its clock, and only `ready`
+  // makes a player ready.
   claim if succeeds and seat is some(own) {
     if command is :in_game(asked) {
       @has_carried_out(asked, own.match_id, now, old self)
+    } else if command is :ready {
+      @has_got_ready(own.match_id, old self)
     } else {
       @keeps_game(own.match_id, old self)
+    }
+  }
+
+  // Any client that isn't in a game can practice, as it asked to.
+  claim if command is :practice(level, bank) {
+    succeeds == (seat is none and practice is none)
+      and (fails or @has_new_practice(id, level, bank))
+  }
+
+  // Only a push, a resignation or an opponent changes its practice. A hint doesn't.
+  claim if succeeds and practice is some(held) {
+    if command is :in_game(asked) {
+      @has_practiced(id, asked, held)
+    } else {
+      command is :play(_) or identical(@practices.get(id), practice)
     }
   }
 
@@ -221,7 +259,8 @@ fn Lobby.find_opponent(edit self, edit tx: Tx, id: ClientId, password: Str, now:
 
     // The client who has just typed `play` isn't halfway through a push.
     unready = if @practices.has(opponent) { some(Bank.west) } else { none }
-    for player in [opponent, id] { @interrupt_practice(edit tx, player) }
+    @interrupt_practice(edit tx, opponent)
+    @interrupt_practice(edit tx, id)
     clock = TurnClock { pace: turn_clock.pace_for(password), started: now }
     @start_match(edit tx, west: opponent, east: id, clock, unready)
   } else {
@@ -255,6 +294,8 @@ fn Lobby.run_in_game(
     succeeds == (own is some(seat) and (old self).may_push(seat, bend))
   }
 
+  claim if command is :resign and own is some(seat) and (old self).is_unready(seat) { fails }
+
   claim if succeeds {
     own is some(seat) and @has_carried_out(command, seat.match_id, now, old self)
   }
@@ -275,6 +316,15 @@ fn Lobby.run_in_game(
 }
 
 fn Lobby.get_ready(edit self, edit tx: Tx, id: ClientId) {
+  spec own = (old self).seat_of(id)
+  claim succeeds == (own is some(seat) and (old self).is_unready(seat))
+  claim if succeeds {
+    own is some(seat) and @has_got_ready(seat.match_id, old self)
+  }
+
+  claim if fails { identical(self, old self) }
+  claim every other: MatchId { own?.match_id == other or @keeps_game(other, old self) }
+
   :playing(seat) = @clients.at(id).activity else fail SeatError.nothing_to_be_ready_for
   if @is_ready(seat) { fail SeatError.nothing_to_be_ready_for }
 
@@ -296,7 +346,8 @@ fn Lobby.start_match(
 ) {
   proved require west != east
   proved require activity(@clients, west) == :browsing and activity(@clients, east) == :browsing
-  claim @has_new_game(west, east, clock)
+  proved require not @practices.has(west) and not @practices.has(east)
+  claim @has_new_game(west, east, clock, unready)
   claim every other: ClientId {
     other == west or other == east or activity(@clients, other) == activity(old @clients, other)
   }
@@ -335,6 +386,7 @@ fn Lobby.show_board(edit self, edit tx: Tx, id: MatchId, bank: Bank) {
 }
 
 fn Lobby.push(edit self, edit tx: Tx, seat: Seat, bend: Cell, now: MonotonicTime) {
+  proved require not @is_unready(seat)
   claim succeeds == (old self).may_push(seat, bend)
   claim if succeeds { @has_pushed(seat.match_id, bend, now, old self) }
   claim if fails { @has_same_rows(old self) }
@@ -397,7 +449,7 @@ pub fn Lobby.check_clock(edit self, edit tx: Tx, id: ClientId, now: MonotonicTim
     }
   }
 
-  claim identical(@waiting, old @waiting)
+  claim identical(@waiting, old @waiting) and identical(@practices, old @practices)
 
   // It's the bank to move that loses.
   claim before Lobby.forfeit(lobby, _, loser, _) {
@@ -443,6 +495,16 @@ spec fn Lobby.may_push(self, seat: Seat, bend: Cell) -> Bool {
   @matches.get(seat.match_id) is some(held)
     and held.game.turn() == seat.bank
     and held.game.allows(bend)
+    and held.unready != seat.bank
+}
+
+spec fn Lobby.is_unready(self, seat: Seat) -> Bool {
+  @matches.get(seat.match_id) is some(held) and held.unready == seat.bank
+}
+
+spec fn Lobby.has_got_ready(self, id: MatchId, was: Lobby) -> Bool {
+  was.matches.get(id) is some(before)
+    and identical(@matches.get(id), some(Match { ..before, unready: none }))
 }
 
 spec fn Lobby.keeps_game(self, match_id: MatchId, was: Lobby) -> Bool {
@@ -458,13 +520,15 @@ spec fn Match.continues(self, was: Match) -> Bool {
 spec fn Lobby.is_as_it_was(self, was: Lobby) -> Bool {
   identical(@matches, was.matches)
     and identical(@waiting, was.waiting)
+    and identical(@practices, was.practices)
     and every id: ClientId { activity(@clients, id) == activity(was.clients, id) }
 }
 
 spec fn Lobby.has_same_rows(self, was: Lobby) -> Bool {
   identical(@clients, was.clients)
     and identical(@waiting, was.waiting)
-    and every id: MatchId { @keeps_game(id, was) }
+    and (every id: MatchId { @keeps_game(id, was) })
+    and every id: ClientId { @keeps_practice(id, was) }
 }
 
 // Whether that game is gone and its players are free, with all else as it was.
@@ -488,12 +552,12 @@ spec fn Lobby.has_pushed(self, id: MatchId, bend: Cell, now: MonotonicTime, was:
   after = @matches.get(id) else return before.game.is_ended_by(bend)
   after.game.follows(before.game, bend)
     and after.game.verdict() is none
-    and (after.west, after.east) == (before.west, before.east)
+    and (after.west, after.east, after.unready) == (before.west, before.east, before.unready)
     and after.clock == TurnClock { pace: before.clock.pace, started: now, has_warned: false }
 }
 
 // Whether the client is playing whoever was waiting on that word, or else is waiting on it, with
-// everyone else as they were.
+// everyone else as they were. A player who was waiting has to get ready if they were practicing.
 spec fn Lobby.has_paired(
   self,
   id: ClientId,
@@ -504,18 +568,32 @@ spec fn Lobby.has_paired(
   first = was.waiting.get(password) else id
   clock = TurnClock { pace: if password == "" { :quick } else { :slow }, started: now }
   (if first == id {
-    @waiting.get(password) == id
+    @waiting.get(password) == id and @keeps_practice(id, was)
   } else {
-    @has_new_game(west: first, east: id, clock)
+    @has_new_game(
+      west: first,
+      east: id,
+      clock,
+      if was.practices.has(first) { some(Bank.west) } else { none },
+    )
   })
     and every other: ClientId {
-      other == id or other == first or activity(@clients, other) == activity(was.clients, other)
+      other == id
+        or other == first
+        or (activity(@clients, other) == activity(was.clients, other)
+          and @keeps_practice(other, was))
     }
 }
 
-spec fn Lobby.has_new_game(self, west: ClientId, east: ClientId, clock: TurnClock) -> Bool {
+spec fn Lobby.has_new_game(
+  self,
+  west: ClientId,
+  east: ClientId,
+  clock: TurnClock,
+  unready: Bank?,
+) -> Bool {
   @matches.get(MatchId(@matches_started)) is some(held)
-    and (held.west, held.east, held.clock) == (west, east, clock)
+    and (held.west, held.east, held.clock, held.unready) == (west, east, clock, unready)
     and held.game.history.size == 1
 }
 
