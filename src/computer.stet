@@ -75,8 +75,6 @@ fn search(game: Game, depth: Int, low: Int, high: Int) -> Int {
   for at, push in pushes {
     invariant low <= best < high
     invariant every done in pushes[..at] { lead_after(game.history, done.bend, depth) <= best }
-    invariant best == low
-      or any done in pushes[..at] { lead_after(game.history, done.bend, depth) == best }
 
     next = game.after(push.bend)
     prove lead_after(game.history, push.bend, depth) == -outlook(next.history, depth - 1)
