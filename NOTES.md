@@ -34,6 +34,7 @@
 - `play` while waiting replaces the earlier request. After a game, both players can type `play` again.
 - `practice` takes at most one level and one bank, so `practice easy easy` isn't a command.
 - Lines typed while the computer thinks, about a push or a hint, are answered afterward, in order. Being paired doesn't wait for it: the push is never made, and the hint is refused, as in any game against a person.
+- A client that quits or hangs up while the computer is thinking gives up its place once that thinking is done. If it's paired before then, it forfeits that game.
 - A hint is chosen at random among hard's best pushes, so asking again may name another.
 - `ready` is only needed in the game that interrupted the practice. Once that's over, there's nothing to be ready for.
 - The news, `try` and `moves` give a push's effects in this order: the cells eroded, the farms and then the lake washed away, each new oxbow, and the farms and then the lake handed to West, and then to East. Cells that are washed away are in the order eroded, and those handed over in reading order. An eroded cell of lake is washed away, and never handed over, even if it ends up in a new oxbow.

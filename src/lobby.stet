@@ -219,7 +219,8 @@ pub fn Lobby.run(edit self, edit tx: Tx, id: ClientId, command: Command, now: Mo
     }
   }
 
-  // **Same word.** Any client that isn't playing can ask for a game, and meets no stranger.
+  // **Same word.** Any client that isn't playing a person can ask for a game, and meets no
+  // stranger.
   claim if command is :play(password) {
     succeeds == (seat is none) and (fails or @has_paired(id, password, now, old self))
   }
