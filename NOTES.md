@@ -1,7 +1,7 @@
 # Notes
 
 ## Open questions
-- Should a client that types `play` during practice still be told `Type practice to play the computer while you wait.`? The ticket makes no exception, so it is, though `practice` would be refused just then.
+- Should a player who has asked for a rematch be told when it can no longer be had, because the other has left or begun another game? The ticket gives no such line, so they only find out by typing `rematch` again.
 
 ## What must always hold
 1. The river is one unbroken path from the source to the sea, and never visits a cell twice.
@@ -19,6 +19,8 @@
 13. Nobody is in two games at once, and practice never costs anyone their place in line.
 14. A player whose practice was interrupted can't push or resign in the new game until they've typed `ready`.
 15. Games between people stay quick while the computer thinks.
+16. A rematch begins only when both players of a game have asked for it since that game ended.
+17. In a rematch, each player has the other bank, and the same time for each push.
 
 ## Other rules that a player would notice
 - Each bank starts with three farms.
@@ -29,7 +31,7 @@
 - A line of more than 256 bytes closes the connection, as does one that's still unfinished five minutes after it began.
 - A client that leaves the server's output stuck for a minute, by not reading it, is dropped, and forfeits any game.
 - A push that comes just as the time runs out either counts or is refused, and both players hear the same. If the server is held up for the whole of the last minute, the result comes with no warning.
-- A client that's playing a person or waiting for one is never dropped for silence, so a waiting one can keep its place for any length of time. Any other, even in practice, is dropped 30 minutes after its last line or the end of its last game, whichever is later. A line that it has begun by then still gets its five minutes.
+- A client that's playing a person or waiting for one is never dropped for silence, so a waiting one can keep its place for any length of time. Any other, even in practice, is dropped 30 minutes after its last line or the end of its last game, whichever is later. Being asked for a rematch doesn't add to that. A line that it has begun by then still gets its five minutes.
 - On a full server, a client that has sent nothing since it connected, five seconds or more ago, is dropped to make room for a newcomer.
 - `play` while waiting replaces the earlier request. After a game, both players can type `play` again.
 - `practice` takes at most one level and one bank, so `practice easy easy` isn't a command.
@@ -37,6 +39,8 @@
 - A client that quits or hangs up while the computer is thinking gives up its place once that thinking is done. If it's paired before then, it forfeits that game.
 - A hint is chosen at random among hard's best pushes, so asking again may name another.
 - `ready` is only needed in the game that interrupted the practice. Once that's over, there's nothing to be ready for.
+- A rematch can be had until either player leaves or begins another game against a person, even against the same one. Any request lapses then.
+- `rematch` works while waiting or practicing, and asking disturbs neither. Nor does `play` or `practice` withdraw a request. When the rematch begins, both players give up any place in line, and any practice ends. The one who asked first then has to type `ready` if they were practicing, whichever bank they have.
 - The news, `try` and `moves` give a push's effects in this order: the cells eroded, the farms and then the lake washed away, each new oxbow, and the farms and then the lake handed to West, and then to East. Cells that are washed away are in the order eroded, and those handed over in reading order. An eroded cell of lake is washed away, and never handed over, even if it ends up in a new oxbow.
 - `try` and `moves` work on either player's turn, and the opponent isn't told.
 - At a shutdown, clients are told so, and unfinished games have no result, unless a player's time runs out before either connection has ended. Commands that have already arrived are still answered, as far as a limit of four seconds allows, but a game ends as soon as either player's connection does. The computer stops thinking, so a client that's waiting for its push or a hint is only told of the shutdown, and its later lines aren't answered.
