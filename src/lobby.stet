@@ -267,7 +267,10 @@ fn Lobby.find_opponent(edit self, edit tx: Tx, id: ClientId, password: Str, now:
   } else {
     @waiting.put(password, id)
     @clients.at_to_edit(id).activity = :waiting(password)
-    @tell(edit tx, id, manual.waiting)
+    @tell(edit tx, id, "Waiting for an opponent.")
+    if not @practices.has(id) {
+      @tell(edit tx, id, "Type practice to play the computer while you wait.")
+    }
   }
 }
 

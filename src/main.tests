@@ -7,6 +7,7 @@ import server/scenarios {
 with scenarios
 
 const waiting = "Waiting for an opponent.\nType practice to play the computer while you wait.\n"
+const only_waiting = "Waiting for an opponent.\n"
 const dropped = "You've been silent for too long. Goodbye.\n"
 
 fn with_server(scenario: fn()) {
@@ -347,7 +348,7 @@ test "after any command, even a refused one, a typo is only refused" {
       expect send("ann", "paly\n") == not_a_command and send("ann", "push z9\n") == no_such_cell
     }
 
-    expect send("ann", "play\n") == waiting
+    expect send("ann", "play\n") == if command == "practice" { only_waiting } else { waiting }
   })
 }
 
@@ -751,6 +752,7 @@ test "the rules give the time for a push" {
     connect(["ann"])
     rules = send("ann", "rules\n")
     expect rules.contains("10 minutes for each push") and rules.contains("24 hours")
+    expect rules.contains("Practice has no time limit.")
   })
 }
 
@@ -1036,6 +1038,16 @@ test "a waiting client can practice for hours, and keeps its place" {
   })
 }
 
+test "a client that has to wait is offered practice only if it isn't practicing" {
+  with_server(() => {
+    connect(["ann"])
+    _ = send("ann", "practice\n")
+    expect send("ann", "play\n") == only_waiting
+    _ = send("ann", "resign\n")
+    expect send("ann", "play\n") == waiting
+  })
+}
+
 test "a waiting client keeps its place however its practice games end" {
   request = each("play\n", "play otter\n")
   with_server(() => {
@@ -1066,7 +1078,7 @@ test "practice goes on after play until someone comes, and then ends for both wi
   with_server(() => {
     connect(["ann", "bob"])
     _ = (send("ann", "practice\n"), send("bob", "practice\n"))
-    expect send("ann", request) == waiting
+    expect send("ann", request) == only_waiting
     expect pushes_in(send("ann", "l4\n")) == ["West pushes l4.", "East pushes j4."]
 
     (bob, ann) = (send("bob", request), receive("ann"))

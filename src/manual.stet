@@ -8,11 +8,6 @@ import ./turn_clock { Pace }
 pub const welcome: Str =
   "Welcome to Oxbow. Type play to find a game, or practice, or rules, or help."
 
-pub const waiting: Str = """
-  Waiting for an opponent.
-  Type practice to play the computer while you wait.
-  """
-
 const how_to_push: Str =
   "On your turn, type the name of a bend to push it. Type moves to compare them."
 
@@ -69,7 +64,7 @@ pub const rules: Text = """
   You can't push the river off the board, or recreate an earlier position.
 
   You have {Pace.quick.words} for each push, or {Pace.slow.words} in a game begun with a word. If
-  your time runs out, you lose.
+  your time runs out, you lose. Practice has no time limit.
 
   The game ends after {game.max_pushes} pushes, or when no bend can be pushed. The higher score
   wins. Each cell of land scores {Terrain.land.points}, silt {Terrain.silt.points}, a farm {Terrain.farm.points} and a lake {Terrain.lake.points}.
