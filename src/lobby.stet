@@ -1,6 +1,6 @@
 // Who is connected, who is waiting for a game, and who is playing whom. Nothing here waits or
 // touches a socket: what a client is told goes into its outbox, which its own task sends.
-part practice
+part practice, rematch
 
 import shared_state { SharedState, Table, Tx, Visitor }
 import tasks
@@ -11,7 +11,7 @@ import ./hex { Cell }
 import ./manual
 import ./protocol { Command, GameCommand }
 import ./refusals { SeatError }
-import ./turn_clock { TurnClock }
+import ./turn_clock { Pace, TurnClock }
 import ./view
 
 pub shared port SharedLobby = SharedState<Lobby>
@@ -41,6 +41,7 @@ pub type Lobby {
   waiting: Table<Text, ClientId> = Table(),  // by password
   matches: Table<MatchId, Match> = Table(),
   practices: Table<ClientId, Practice> = Table(),
+  rematches: Table<ClientId, Rematch> = Table(),
   arrivals: Int = 0,
   matches_started: Int = 0,
 }
@@ -81,6 +82,7 @@ fn Lobby.visit_tables(edit self, edit visitor: Visitor) {
   @waiting.visit(edit visitor)
   @matches.visit(edit visitor)
   @practices.visit(edit visitor)
+  @rematches.visit(edit visitor)
 }
 
 pub fn new() -> SharedState<Lobby> { shared_state.new(Lobby {}, Lobby.visit_tables) }
@@ -148,10 +150,16 @@ pub fn Lobby.depart(edit self, edit tx: Tx, id: ClientId, is_shutdown: Bool = fa
   match @clients.at(id).activity {
     :browsing => {}
     :waiting(_) => @stop_waiting(id)
-    :playing(seat) if is_shutdown => @end_match(seat.match_id)
-    :playing(seat) => @forfeit(edit tx, seat, "has left")
+    :playing(seat) => {
+      if not is_shutdown {
+        @tell_both(edit tx, seat.match_id, view.forfeit(seat.bank, "has left"))
+      }
+
+      @end_match(seat.match_id)
+    }
   }
 
+  @drop_rematch(id)
   @practices.remove(id)
   @clients.remove(id)
   unsent
@@ -234,6 +242,7 @@ pub fn Lobby.run(edit self, edit tx: Tx, id: ClientId, command: Command, now: Mo
   match command {
     :play(password) => @find_opponent(edit tx, id, password, now)
     :practice(level, bank) => @start_practice(edit tx, id, level, bank)
+    :rematch => @ask_for_rematch(edit tx, id, now)
     :in_game(game_command) if @practices.has(id) => @run_in_practice(edit tx, id, game_command)
     :in_game(game_command) => @run_in_game(edit tx, id, game_command, now)
     :hint => @allow_hint(id)
@@ -256,14 +265,8 @@ fn Lobby.find_opponent(edit self, edit tx: Tx, id: ClientId, password: Str, now:
   @stop_waiting(id)
   if @waiting.get(password) is some(opponent) {
     prove opponent != id and (old @waiting).get(password) == opponent
-    @stop_waiting(opponent)
-
-    // The client who has just typed `play` isn't halfway through a push.
-    unready = if @practices.has(opponent) { some(Bank.west) } else { none }
-    @interrupt_practice(edit tx, opponent)
-    @interrupt_practice(edit tx, id)
     clock = TurnClock { pace: turn_clock.pace_for(password), started: now }
-    @start_match(edit tx, west: opponent, east: id, clock, unready)
+    @pair(edit tx, id, :east, opponent, clock)
   } else {
     @waiting.put(password, id)
     @clients.at_to_edit(id).activity = :waiting(password)
@@ -340,6 +343,28 @@ fn Lobby.is_ready(self, seat: Seat) -> Bool { @matches.at(seat.match_id).unready
 
 // ## Matches
 
+// Takes two clients from whatever they're doing into a new game. `id` has just asked for it and
+// gets `bank`, and `opponent` had asked before.
+fn Lobby.pair(
+  edit self,
+  edit tx: Tx,
+  id: ClientId,
+  bank: Bank,
+  opponent: ClientId,
+  clock: TurnClock,
+) {
+  // The client who has just asked isn't halfway through a push.
+  unready = if @practices.has(opponent) { some(bank.opposite()) } else { none }
+  for player in [opponent, id] {
+    @stop_waiting(player)
+    @interrupt_practice(edit tx, player)
+    @drop_rematch(player)
+  }
+
+  (west, east) = if bank is :west { (id, opponent) } else { (opponent, id) }
+  @start_match(edit tx, west, east, clock, unready)
+}
+
 fn Lobby.start_match(
   edit self,
   edit tx: Tx,
@@ -413,14 +438,14 @@ fn Lobby.push(edit self, edit tx: Tx, seat: Seat, bend: Cell, now: MonotonicTime
 
   @tell_both(edit tx, seat.match_id, view.news(seat.bank, before, push))
   for bank in Bank.all { @show_board(edit tx, seat.match_id, bank) }
-  if is_over { @end_match(seat.match_id) }
+  if is_over { @finish_match(edit tx, seat.match_id) }
 }
 
 fn Lobby.forfeit(edit self, edit tx: Tx, loser: Seat, reason: Str) {
   claim @has_ended(loser.match_id, old self)
 
   @tell_both(edit tx, loser.match_id, view.forfeit(loser.bank, reason))
-  @end_match(loser.match_id)
+  @finish_match(edit tx, loser.match_id)
 }
 
 fn Lobby.end_match(edit self, id: MatchId) {

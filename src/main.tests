@@ -8,6 +8,7 @@ with scenarios
 
 const waiting = "Waiting for an opponent.\nType practice to play the computer while you wait.\n"
 const only_waiting = "Waiting for an opponent.\n"
+const offer = "Type rematch to play again, with the banks swapped.\n"
 const dropped = "You've been silent for too long. Goodbye.\n"
 
 fn with_server(scenario: fn()) {
@@ -145,7 +146,7 @@ test "both players see a whole game, and can then play again" {
   with_server(() => {
     start_game("ann", "bob")
     (ann, bob) = take_turns(whole_game)
-    expect ann == bob and last_line(ann) == "Game over: East wins, 105 to 62."
+    expect ann == bob and ann.ends_with("\nGame over: East wins, 105 to 62.\n{offer}")
     expect send("ann", "push n2\n") == "Refused: you aren't in a game.\n"
     expect send("bob", "play\n") == waiting
     expect send("ann", "play\n").contains("You are East.")
@@ -260,7 +261,8 @@ test "when both resign at once, the game ends once" {
     result = heard[0].lines()[0]
     expect result is "Game over: West resigns, so East wins."
       | "Game over: East resigns, so West wins."
-    expect heard.sorted() == ["{result}\n", "{result}\nRefused: you aren't in a game.\n"]
+    expect heard.sorted()
+      == ["{result}\n{offer}", "{result}\n{offer}Refused: you aren't in a game.\n"]
   })
 }
 
@@ -333,6 +335,7 @@ test "after any command, even a refused one, a typo is only refused" {
     "help",
     "play",
     "practice",
+    "rematch",
     "hint",
     "ready",
     "board",
@@ -354,7 +357,18 @@ test "after any command, even a refused one, a typo is only refused" {
 
 type Entry = command(Request) | push(Text) | other(Text) | too_long
 
-type Request = play | practice | moves | board | resign | hint | ready | rules | help | quit
+type Request =
+  | play
+  | practice
+  | rematch
+  | moves
+  | board
+  | resign
+  | hint
+  | ready
+  | rules
+  | help
+  | quit
 
 test "whatever a newcomer types, only a browser is hung up on without a goodbye" (
   entries: List<Entry>,
@@ -442,7 +456,7 @@ test "a player who waited two hours for the result then has 30 minutes" {
   with_server(() => {
     start_game("ann", "bob", "play otter\n")
     wait(2h, jumps: 10)
-    result = "Game over: West resigns, so East wins.\n"
+    result = "Game over: West resigns, so East wins.\n{offer}"
     end = checkpoint()
     expect send("ann", "resign\n") == result and receive("bob") == result
     wait_until(end, 29m)
@@ -469,6 +483,10 @@ fn end_game(ending: Ending) -> Bool {
   ending is :last_push | :resignation | :out_of_time
 }
 
+fn ends_with_result(heard: Str, followed_by: Str) -> Bool {
+  heard.strip_suffix(followed_by) is some(rest) and last_line(rest).starts_with("Game over")
+}
+
 test "however a game ends, whoever is still connected has 30 minutes from then" {
   set_time_limit(120s)
   ending = each(Ending.all)
@@ -479,8 +497,9 @@ test "however a game ends, whoever is still connected has 30 minutes from then" 
     has_stayed = end_game(ending)
     reply = write_bytes_until("ann", "", 7m, heard => heard.bytes().contains("Game over"))
     end = checkpoint()
-    expect last_line(reply.bytes().utf8_lossy()).starts_with("Game over")
-    if has_stayed { expect last_line(receive("bob")).starts_with("Game over") }
+    after_result = if has_stayed { offer } else { "" }
+    expect ends_with_result(reply.bytes().utf8_lossy(), after_result)
+    if has_stayed { expect ends_with_result(receive("bob"), after_result) }
 
     players = ["ann", "bob"].first_items(if has_stayed { 2 } else { 1 })
     wait_until(end, 30m - 1s)
@@ -670,8 +689,8 @@ test "both players hear all that happened in a game, however and whenever a conn
 // ## The time for a push
 
 const warning = "One minute left for your push.\n"
-const west_is_late = "Game over: West has run out of time, so East wins.\n"
-const east_is_late = "Game over: East has run out of time, so West wins.\n"
+const west_is_late = "Game over: West has run out of time, so East wins.\n{offer}"
+const east_is_late = "Game over: East has run out of time, so West wins.\n{offer}"
 
 // Like `send`, but quick enough for a test of timing.
 fn send_briefly(client: Str, text: Str) -> Text {
@@ -887,7 +906,7 @@ fn play_out(client: Str, take heard: Text) -> Text {
   heard
 }
 
-test "practice is heard just as a game against a person is, but for its first two lines" {
+test "practice is heard just as a game against a person is, but for its first two lines and the offer" {
   with_server(() => {
     connect(["ann", "bob", "cy"])
     _ = (send("ann", "play\n"), send("bob", "play\n"))
@@ -905,7 +924,9 @@ test "practice is heard just as a game against a person is, but for its first tw
     _ = send("bob", "j4\n")
     answered = receive("ann")
     expect last_line(answered).starts_with("Your move, West (push 3 of 24):")
-    expect send("cy", "l4\n{looks}") == pushed + answered + send("ann", looks)
+    looked = send("ann", looks)
+    expect looked.count(offer) == 1
+    expect send("cy", "l4\n{looks}") == pushed + answered + looked.replace(offer, "")
   })
 }
 
@@ -1151,7 +1172,7 @@ test "a player who was interrupted can look, but can't push or resign until read
     expect send("ann", "ready\n") == opening and receive("bob") == ""
     expect send("ann", "ready\n") == nothing_to_be_ready_for
     expect last_line(take_turns("n2").0) == "East to move (push 2 of 24)."
-    expect send("ann", "resign\n") == "Game over: West resigns, so East wins.\n"
+    expect send("ann", "resign\n") == "Game over: West resigns, so East wins.\n{offer}"
   })
 }
 
@@ -1168,7 +1189,7 @@ test "the clock runs from the game's start, whether or not the player gets ready
 test "there's nothing to be ready for outside a game, in practice or in a later game" {
   with_server(() => {
     _ = interrupt_practice()
-    expect send("bob", "resign\n") == "Game over: East resigns, so West wins.\n"
+    expect send("bob", "resign\n") == "Game over: East resigns, so West wins.\n{offer}"
     _ = receive("ann")
     for line in ["", "practice\n", "resign\n", "play\n"] {
       expect send("ann", "{line}ready\n").ends_with(nothing_to_be_ready_for)
@@ -1250,5 +1271,111 @@ test "a hint that's asked for as an opponent comes is given before the new game,
     } else {
       expect heard.starts_with(practice_ends) and heard.ends_with(type_ready + no_hints)
     }
+  })
+}
+
+// ## Rematches
+
+const asked = "Rematch asked for.\n"
+const wants_rematch = "Your last opponent wants a rematch. Type rematch to accept.\n"
+const no_rematch = "Refused: there's no rematch to be had.\n"
+
+// Ann, as West, resigns a game against Bob.
+fn finish_game(request: Str = "play\n") {
+  start_game("ann", "bob", request)
+  result = "Game over: West resigns, so East wins.\n{offer}"
+  expect send("ann", "resign\n") == result and receive("bob") == result
+}
+
+fn ask_for_rematch(asker: Str, other: Str) {
+  expect send(asker, "rematch\n") == asked and receive(other) == wants_rematch
+}
+
+test "a rematch begins as any game does, with the banks swapped" {
+  with_server(() => {
+    connect(["cy", "di"])
+    _ = send("cy", "play\n")
+    (east, west) = (send("di", "play\n"), receive("cy"))
+    expect west.starts_with("{west_begins}You have 10 minutes for each push.\n")
+
+    finish_game()
+    ask_for_rematch("ann", "bob")
+    expect send("bob", "rematch\n") == west and receive("ann") == east
+    heard = send("bob", "l4\n")
+    expect heard.starts_with("West pushes l4.\n")
+    expect last_line(heard) == "East to move (push 2 of 24)."
+  })
+}
+
+test "the banks are swapped whoever asks, and each rematch has to be asked for anew" {
+  with_server(() => {
+    finish_game()
+    ask_for_rematch("bob", "ann")
+    expect send("ann", "rematch\n").starts_with(east_begins)
+    expect receive("bob").starts_with(west_begins)
+
+    _ = (send("bob", "resign\n"), receive("ann"))
+    expect send("ann", "REMATCH\n") == asked
+    wait(5m)
+    expect news() == ("", wants_rematch)
+    expect send("bob", "rematch\n").starts_with(east_begins)
+    expect receive("ann").starts_with(west_begins)
+  })
+}
+
+test "a game that's played out with 24 hours for each push has the same in its rematch" {
+  with_server(() => {
+    start_game("ann", "bob", "play otter\n")
+    (ann, bob) = take_turns("l4 k5 m7 l8 n2 k9 m11 j10 k11 j12 h12 p2 o3 n2")
+    expect ann == bob and ann.ends_with("\nGame over: East wins, 109 to 60.\n{offer}")
+
+    ask_for_rematch("ann", "bob")
+    start = checkpoint()
+    told = "You have 24 hours for each push.\n"
+    expect send("bob", "rematch\n").starts_with(west_begins + told)
+    expect receive("ann").starts_with(east_begins + told)
+    expect_news_at(start, 23h + 59m, ann: "", bob: warning)
+    expect_news_at(start, 24h, ann: west_is_late, bob: west_is_late)
+  })
+}
+
+test "a loss on time can have a rematch, whose clock starts when it's accepted" {
+  with_server(() => {
+    connect(["ann", "bob"])
+    start = start_clock("play", "10 minutes")
+    expect_news_at(start, 9m, ann: warning, bob: "")
+    expect_news_at(start, 10m, ann: west_is_late, bob: west_is_late)
+    wait_until(start, 11m)
+    ask_for_rematch("ann", "bob")
+    wait_until(start, 25m)
+    _ = (send("bob", "rematch\n"), receive("ann"))
+    expect_news_at(start, 34m, ann: "", bob: warning)
+    expect_news_at(start, 35m, ann: west_is_late, bob: west_is_late)
+  })
+}
+
+test "the opponent is told of a request once, and a stranger who's waiting hears nothing" {
+  with_server(() => {
+    finish_game()
+    connect(["cy", "di"])
+    expect send("cy", "play\n") == waiting
+    expect send("ann", "rematch\n".repeat(3)) == asked.repeat(3)
+    expect receive("bob") == wants_rematch
+    expect send("bob", "rematch\n").starts_with(west_begins)
+    expect receive("cy") == ""
+    expect send("di", "play\n").starts_with(east_begins) and receive("cy").starts_with(west_begins)
+  })
+}
+
+test "there's no rematch before a game against a person, or during one" {
+  with_server(() => {
+    connect(["cy"])
+    expect send("cy", "rematch\n") == no_rematch
+    expect send("cy", "practice\nrematch\n").ends_with(no_rematch)
+    expect send("cy", "resign\n") == "Game over: West resigns, so East wins.\n"
+    expect send("cy", "rematch\n") == no_rematch and send("cy", "rematch now\n") == not_a_command
+
+    start_game("ann", "bob")
+    expect send("ann", "rematch\n") == already_playing and receive("bob") == ""
   })
 }

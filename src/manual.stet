@@ -31,6 +31,7 @@ pub const help: Str = """
   play        Play the next person who asks.
   play WORD   Play the next person who gives the same word.
   practice    Play the computer. Add easy, medium or hard, and west or east.
+  rematch     Ask your last opponent to play again, with the banks swapped.
   push CELL   Push a bend, as in push g5, or just g5.
   try CELL    See what a push would do, without making it.
   moves       List every legal push, and what it would score.

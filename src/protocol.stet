@@ -7,6 +7,7 @@ import ./hex { Cell }
 pub type Command =
   | play(password: Text)  // The password is empty for a game with anyone.
   | practice(level: Level, bank: Bank)
+  | rematch
   | in_game(GameCommand)
   | hint
   | ready
@@ -27,6 +28,7 @@ pub fn parse(line: [u8]) -> Command {
     ["play"] => :play("")
     ["play", password] => :play(password)
     ["practice", ..] => parse_practice(words[1..])
+    ["rematch"] => :rematch
     ["push", name] => :in_game(:push(parse_cell(name)))
     ["try", name] => :in_game(:preview(parse_cell(name)))
     ["moves"] => :in_game(:moves)

@@ -9,6 +9,7 @@ pub type SeatError =
   | not_practice
   | not_ready
   | nothing_to_be_ready_for
+  | no_rematch
 
 pub table for_line(error: ParseError) -> Str {
   :unknown_command => "that isn't a command (help lists them)"
@@ -21,6 +22,7 @@ pub table for_seat(error: SeatError) -> Str {
   :not_practice            => "hints are only for practice"
   :not_ready               => "your game against a person has begun (type ready)"
   :nothing_to_be_ready_for => "there's nothing to be ready for"
+  :no_rematch              => "there's no rematch to be had"
 }
 
 pub table for_game(error: Illegal) -> Str {
