@@ -5,6 +5,8 @@ type Action =
   | play
   | play_friend
   | practice
+  | rematch
+  | both_rematch
   | computer_pushes
   | ready
   | push
@@ -46,6 +48,10 @@ fn Lobby.expect_consistent(self) {
     expect @seat(id) is none and @practices.at(id).game.verdict() is none
   }
 
+  for id in @rematches.keys() {
+    expect @seat(id) is none and @rematches.at(@rematches.at(id).opponent).opponent == id
+  }
+
   expect @clients.count((_, client) => client.activity is :waiting(_)) == @waiting.size()
   expect @clients.count((_, client) => client.activity is :playing(_)) == 2 * @matches.size()
 }
@@ -64,6 +70,11 @@ test "nobody is left in a game alone, and nothing is kept once all have gone" (
       :play => lobby.attempt(id, :play(""), now)
       :play_friend => lobby.attempt(id, :play("otter"), now)
       :practice => lobby.attempt(id, :practice(:easy, :east), now)
+      :rematch => lobby.attempt(id, :rematch, now)
+      :both_rematch => if lobby.rematches.get(id) is some(own) {
+        for player in [id, own.opponent] { lobby.attempt(player, :rematch, now) }
+        expect lobby.seat(id) is not none
+      }
       :computer_pushes => if lobby.practice(id) is some(held) {
         lobby.push_for_computer(edit tx, id, computer.choose(held.game, held.level, 0))
       }
@@ -101,7 +112,7 @@ test "nobody is left in a game alone, and nothing is kept once all have gone" (
 
   for id in ids { _ = lobby.depart(edit tx, id) }
   expect lobby.clients.is_empty() and lobby.waiting.is_empty() and lobby.matches.is_empty()
-  expect lobby.practices.is_empty()
+  expect lobby.practices.is_empty() and lobby.rematches.is_empty()
 }
 
 test "the computer makes a choice only on its own turn, in the game that it was made for" {

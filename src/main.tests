@@ -1379,3 +1379,134 @@ test "there's no rematch before a game against a person, or during one" {
     expect send("ann", "rematch\n") == already_playing and receive("bob") == ""
   })
 }
+
+test "there's no rematch once the opponent has left, even if they had asked" {
+  asker = each(none, some(("ann", "bob")), some(("bob", "ann")))
+  with_server(() => {
+    finish_game()
+    if asker is some((first, second)) { ask_for_rematch(first, second) }
+    if each(true, false) { close("ann") } else { expect send("ann", "quit\n") == "Goodbye.\n" }
+    expect receive("bob") == "" and send("bob", "rematch\n") == no_rematch
+  })
+}
+
+test "a game that the opponent left is still the last game, and has no rematch" {
+  with_server(() => {
+    finish_game()
+    ask_for_rematch("bob", "ann")
+    connect(["cy"])
+    _ = (send("ann", "play\n"), send("cy", "play\nquit\n"))
+    expect receive("ann").ends_with("Game over: East has left, so West wins.\n")
+    expect send("ann", "rematch\n") == no_rematch and receive("bob") == ""
+  })
+}
+
+test "a request lapses when either player begins a game with someone else" {
+  (mover, other) = each(("ann", "bob"), ("bob", "ann"))
+  with_server(() => {
+    finish_game()
+    ask_for_rematch("ann", "bob")
+    connect(["cy"])
+    _ = (send(mover, "play\n"), send("cy", "play\n"), receive(mover))
+    expect send(other, "rematch\n") == no_rematch and receive(mover) == ""
+
+    _ = (send("cy", "resign\n"), receive(mover))
+    expect send(other, "rematch\n") == no_rematch
+    ask_for_rematch(mover, "cy")
+    expect send(other, "rematch\n") == no_rematch
+    expect send("cy", "rematch\n").starts_with(west_begins)
+  })
+}
+
+test "a request doesn't outlast another game between the same two" {
+  with_server(() => {
+    finish_game()
+    ask_for_rematch("ann", "bob")
+    _ = (send("bob", "play otter\n"), send("ann", "play otter\nresign\n"), receive("bob"))
+    ask_for_rematch("bob", "ann")
+    expect send("ann", "rematch\n").starts_with("{west_begins}You have 24 hours for each push.\n")
+  })
+}
+
+test "a request outlasts other commands, and costs nobody their place in line" {
+  with_server(() => {
+    finish_game()
+    _ = (send("ann", "play\n"), send("bob", "play otter\n"))
+    ask_for_rematch("ann", "bob")
+    _ = send("ann", "help\npractice\nl4\nresign\n")
+    wait(48h, jumps: 10)
+    connect(["cy"])
+    match each("ann", "bob", "rematch") {
+      "ann" => expect send("cy", "play\n").starts_with(east_begins)
+      "bob" => expect send("cy", "play otter\n").starts_with(east_begins)
+      else => expect send("bob", "rematch\n").starts_with(west_begins)
+    }
+  })
+}
+
+test "both players give up their places in line for a rematch, which keeps its own time" {
+  with_server(() => {
+    finish_game()
+    ask_for_rematch("ann", "bob")
+    expect send("ann", "play\n") == waiting and send("bob", "play otter\n") == waiting
+    expect send("bob", "rematch\n").starts_with("{west_begins}You have 10 minutes for each push.\n")
+    connect(["cy"])
+    expect send("cy", "play\nplay otter\n") == waiting.repeat(2)
+  })
+}
+
+test "a rematch ends any practice, and whoever asked first has to get ready, on either bank" {
+  (asker, other) = each(("ann", "bob"), ("bob", "ann"))
+  with_server(() => {
+    finish_game()
+    for player in [asker, other] { _ = send(player, "practice\n") }
+    ask_for_rematch(asker, other)
+    expect pushes_in(send(asker, "l4\n")) == ["West pushes l4.", "East pushes j4."]
+
+    heard = [send(other, "rematch\n"), receive(asker)]
+    expect heard.all(text => text.starts_with("{practice_ends}The game begins."))
+    expect heard.map(text => text.ends_with(type_ready)) == [false, true]
+    expect send(other, "ready\n") == nothing_to_be_ready_for
+
+    // Ann is now East, and Bob needn't wait for her to be ready.
+    if asker == "ann" {
+      expect pushes_in(send("bob", "l4\n") + receive("ann")).size == 2
+    }
+
+    expect send(asker, "n2\nresign\n") == not_ready.repeat(2)
+    expect pushes_in(send(asker, "ready\nn2\n")).size == 1
+  })
+}
+
+test "when both ask at once, one rematch begins" {
+  with_server(() => {
+    finish_game()
+    heard = simulate(only: [], () => {
+      tasks.map(["ann", "bob"], name => send(name, "rematch\n") + receive(name))
+    })
+
+    before = [heard[0].cut_text(east_begins).0, heard[1].cut_text(west_begins).0]
+    expect before.sorted() == [asked, wants_rematch]
+    expect heard.all(text => text.count("The game begins.") == 1)
+  })
+}
+
+test "a player who's accepted just as a stranger comes gets one game" {
+  with_server(() => {
+    finish_game()
+    connect(["cy"])
+    ask_for_rematch("ann", "bob")
+    _ = send("ann", "play\n")
+    (bob, cy) = simulate(
+      only: [],
+      () => tasks.all(() => send("bob", "rematch\n"), () => send("cy", "play\n")),
+    )
+    ann = receive("ann")
+    expect ann.count("The game begins.") == 1
+    if ann.starts_with(east_begins) {
+      expect bob.starts_with(west_begins) and cy == waiting
+    } else {
+      expect bob == no_rematch and cy.starts_with(east_begins)
+    }
+  })
+}
