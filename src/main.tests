@@ -1510,3 +1510,64 @@ test "a player who's accepted just as a stranger comes gets one game" {
     }
   })
 }
+
+test "asking for a rematch starts the 30 silent minutes again, and being asked doesn't" {
+  with_server(() => {
+    finish_game()
+    start = checkpoint()
+    _ = send("bob", each("\n", "practice\n"))
+    wait_until(start, 20m)
+    ask_for_rematch("ann", "bob")
+    expect_news_at(start, 30m, ann: "", bob: dropped)
+    wait_until(start, 50m - 1s)
+    expect send_briefly("ann", "") == ""
+    wait_until(start, 50m)
+    expect send_briefly("ann", "") == dropped
+  })
+}
+
+test "a silent player isn't dropped from a rematch, and has 30 minutes after even the shortest" {
+  length = each(0s, 2h)
+  with_server(() => {
+    finish_game("play otter\n")
+    ask_for_rematch("ann", "bob")
+    wait(29m, jumps: 4)
+    if length > 0s {
+      _ = send("bob", "rematch\n")
+      wait(length, jumps: 4)
+    }
+
+    end = checkpoint()
+    expect send("bob", "rematch\nresign\n").ends_with(offer) and receive("ann").ends_with(offer)
+    wait_until(end, 10m)
+    ask_for_rematch("bob", "ann")
+    expect_news_at(end, 30m, ann: dropped, bob: "")
+  })
+}
+
+test "a shutdown tells both players when one has asked for a rematch" {
+  with_server(() => {
+    finish_game()
+    ask_for_rematch("ann", "bob")
+    since = checkpoint()
+    send_sigterm()
+    expect since.exit_codes() == [0] and checkpoint().at - since.at < 1000
+    for player in ["ann", "bob"] { expect receive(player) == "The server is shutting down.\n" }
+  })
+}
+
+test "a line that's begun has its five minutes, and no more, if a request comes meanwhile" {
+  with_server(() => {
+    start = checkpoint()
+    finish_game()
+    wait_until(start, 29m)
+    expect send_briefly("bob", "rem") == "" and send_briefly("ann", "\n") == ""
+    wait_until(start, 32m)
+    ask_for_rematch("ann", "bob")
+    if each(true, false) {
+      expect send("bob", "atch\n").starts_with(west_begins)
+    } else {
+      expect_news_at(start, 34m, ann: "", bob: dropped)
+    }
+  })
+}

@@ -176,19 +176,38 @@ fn read_line_or_output(
   is_seated = shared_state.read(SharedLobby, state => state.is_seated(id))
   connection.idle_timeout = if is_seated { forever } else { browsing_timeout }
   connection.mark_idle()
-  added = lobby.output_added(id)
 
   // `idle_timeout` counts from the client's last input, which may be long before its game ended,
   // and this counts from now. A newcomer skips it, since a full listener can't evict from here.
-  if has_sent_command and not is_seated {
-    match connection.wait_for_input_or(added, browsing_timeout, () => has_output(id)) {
-      :input => {}
-      :condition_met => return none
-      :timed_out => fail listener.EndReason.idle
-    }
+  if has_sent_command and not is_seated and wait_without_seat(edit connection, id) is :game_began {
+    return none
   }
 
-  connection.read_line_or(max_line_size, added, () => has_output(id))
+  connection.read_line_or(max_line_size, lobby.output_added(id), () => has_output(id))
+}
+
+type Arrival = input | game_began
+
+// Fails if the client stays silent for too long. A request for a rematch is passed on meanwhile,
+// and gives it no more time.
+fn wait_without_seat(edit connection: listener.Connection, id: ClientId) -> Arrival {
+  (start, games_before) = (Clock.monotonic(), games_begun(id))
+  var time_left = browsing_timeout
+  loop {
+    match connection.wait_for_input_or(lobby.output_added(id), time_left, () => has_output(id)) {
+      :input => return :input
+      :condition_met if games_begun(id) > games_before => return :game_began  // It may be over too.
+      :condition_met => send_output(edit connection, id)
+      :timed_out => fail listener.EndReason.idle
+    }
+
+    connection.mark_idle()
+    time_left = browsing_timeout - (Clock.monotonic() - start)
+  }
+}
+
+fn games_begun(id: ClientId) -> Int {
+  shared_state.read(SharedLobby, state => state.games_begun(id))
 }
 
 fn has_output(id: ClientId) -> Bool {
