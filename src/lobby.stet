@@ -69,6 +69,15 @@ pub type Lobby {
   claim every password: Text {
     if @waiting.get(password) is some(id) { activity(@clients, id) == :waiting(password) }
   }
+  // **Other bank.** A rematch is between two clients that aren't playing a person, and who agree on
+  // its banks and its pace. At most one has asked, since it begins when both have.
+  claim every id: ClientId {
+    if @rematches.get(id) is some(own) {
+      activity(@clients, id) is some(:browsing | :waiting(_))
+        and @rematches.get(own.opponent) is some(theirs)
+        and own.mirrors(id, theirs)
+    }
+  }
   // The next ids aren't in use.
   claim every id: ClientId {
     if @clients.has(id) { Int(id) <= @arrivals }
@@ -115,6 +124,7 @@ pub fn Lobby.arrive(edit self, edit tx: Tx) -> ClientId {
   // A newcomer never inherits another client's seat.
   claim not (old @clients).has(result) and activity(@clients, result) == :browsing
   claim identical(@matches, old @matches) and identical(@practices, old @practices)
+  claim identical(@rematches, old @rematches)
 
   @arrivals += 1
   id = ClientId(@arrivals)
@@ -143,6 +153,9 @@ pub fn Lobby.depart(edit self, edit tx: Tx, id: ClientId, is_shutdown: Bool = fa
   claim every password: Text {
     (old @waiting).get(password) == id or @waiting.get(password) == (old @waiting).get(password)
   }
+
+  // Only its own rematch lapses, and a game that it leaves has none.
+  claim @has_dropped_rematches(id, id, old self)
 
   if not @clients.has(id) { return "" }
 
@@ -183,7 +196,8 @@ pub fn Lobby.run(edit self, edit tx: Tx, id: ClientId, command: Command, now: Mo
   }
 
   // Nor anyone else's practice, unless it pairs with them.
-  claim command is :play(_) or @keeps_other_practices(id, old self)
+  spec accepts = command is :rematch and (old self).has_been_asked(id)
+  claim command is :play(_) or accepts or @keeps_other_practices(id, old self)
 
   // **Own turn.** A push is accepted just when it's legal, it's the turn of the client's bank, and
   // the client is ready.
@@ -226,7 +240,7 @@ pub fn Lobby.run(edit self, edit tx: Tx, id: ClientId, command: Command, now: Mo
     if command is :in_game(asked) {
       @has_practiced(id, asked, held)
     } else {
-      command is :play(_) or identical(@practices.get(id), practice)
+      command is :play(_) or accepts or identical(@practices.get(id), practice)
     }
   }
 
@@ -236,8 +250,20 @@ pub fn Lobby.run(edit self, edit tx: Tx, id: ClientId, command: Command, now: Mo
     succeeds == (seat is none) and (fails or @has_paired(id, password, now, old self))
   }
 
+  // **Both ask.** A rematch begins just when the opponent has already asked for it.
+  claim if command is :rematch {
+    succeeds == (old @rematches).has(id) and (fails or @has_taken_request(id, now, old self))
+  }
+
+  // No other command begins a game, or asks in anyone's name.
+  claim command is :play(_) or accepts or every match_id: MatchId {
+    if @matches.has(match_id) { old @matches.has(match_id) }
+  }
+
+  claim if succeeds and command is not :rematch { @has_updated_rematches(old self) }
+
   // **Own place.** No other command costs anyone their place in line.
-  claim command is :play(_) or identical(@waiting, old @waiting)
+  claim command is :play(_) or accepts or identical(@waiting, old @waiting)
 
   // A refused command changes nothing, even before its edits are dropped.
   claim if fails { @has_same_rows(old self) }
@@ -259,7 +285,10 @@ pub fn Lobby.run(edit self, edit tx: Tx, id: ClientId, command: Command, now: Mo
 fn Lobby.find_opponent(edit self, edit tx: Tx, id: ClientId, password: Str, now: MonotonicTime) {
   claim fails == ((old self).seat_of(id) is not none)
   claim if fails { identical(self, old self) }
-  claim if succeeds { @has_paired(id, password, now, old self) }
+  claim if succeeds {
+    @has_paired(id, password, now, old self) and @has_updated_rematches(old self)
+  }
+
   claim every match_id: MatchId {
     if old @matches.has(match_id) { @keeps_game(match_id, old self) }
   }
@@ -310,7 +339,7 @@ fn Lobby.run_in_game(
     own is some(seat) and @has_carried_out(command, seat.match_id, now, old self)
   }
 
-  claim if fails { @has_same_rows(old self) }
+  claim if fails { @has_same_rows(old self) } else { @has_updated_rematches(old self) }
   claim every other: MatchId { own?.match_id == other or @keeps_game(other, old self) }
 
   :playing(seat) = @clients.at(id).activity else fail SeatError.not_playing
@@ -356,16 +385,34 @@ fn Lobby.pair(
   opponent: ClientId,
   clock: TurnClock,
 ) {
-  // The client who has just asked isn't halfway through a push.
-  unready = if @practices.has(opponent) { some(bank.opposite()) } else { none }
-  for player in [opponent, id] {
-    @stop_waiting(player)
-    @interrupt_practice(edit tx, player)
-    @drop_rematch(player)
+  proved require id != opponent
+  proved require activity(@clients, id) is some(:browsing | :waiting(_))
+  proved require activity(@clients, opponent) is some(:browsing | :waiting(_))
+  claim @has_seated(id, bank, opponent, clock, old self)
+  claim @has_dropped_rematches(id, opponent, old self)
+  claim every match_id: MatchId {
+    if old @matches.has(match_id) { @keeps_game(match_id, old self) }
   }
 
+  // The client who has just asked isn't halfway through a push.
+  unready = if @practices.has(opponent) { some(bank.opposite()) } else { none }
+  @clear_for_match(edit tx, opponent)
+  @clear_for_match(edit tx, id)
   (west, east) = if bank is :west { (id, opponent) } else { (opponent, id) }
   @start_match(edit tx, west, east, clock, unready)
+}
+
+fn Lobby.clear_for_match(edit self, edit tx: Tx, id: ClientId) {
+  proved require activity(@clients, id) is some(:browsing | :waiting(_))
+  claim activity(@clients, id) == :browsing and not @practices.has(id)
+  claim @has_dropped_rematches(id, id, old self) and @keeps_other_practices(id, old self)
+  claim every other: ClientId {
+    other == id or activity(@clients, other) == activity(old @clients, other)
+  }
+
+  @stop_waiting(id)
+  @interrupt_practice(edit tx, id)
+  @drop_rematch(id)
 }
 
 fn Lobby.start_match(
@@ -379,6 +426,7 @@ fn Lobby.start_match(
   proved require west != east
   proved require activity(@clients, west) == :browsing and activity(@clients, east) == :browsing
   proved require not @practices.has(west) and not @practices.has(east)
+  proved require not @rematches.has(west) and not @rematches.has(east)
   claim @has_new_game(west, east, clock, unready)
   claim every other: ClientId {
     other == west or other == east or activity(@clients, other) == activity(old @clients, other)
@@ -422,7 +470,7 @@ fn Lobby.push(edit self, edit tx: Tx, seat: Seat, bend: Cell, now: MonotonicTime
   proved require not @is_unready(seat)
   claim succeeds == (old self).may_push(seat, bend)
   claim if succeeds { @has_pushed(seat.match_id, bend, now, old self) }
-  claim if fails { @has_same_rows(old self) }
+  claim if fails { @has_same_rows(old self) } else { @has_updated_rematches(old self) }
   claim every other: MatchId { other == seat.match_id or @keeps_game(other, old self) }
 
   // The game is ended only if it's over once that push has been made.
@@ -446,7 +494,7 @@ fn Lobby.push(edit self, edit tx: Tx, seat: Seat, bend: Cell, now: MonotonicTime
 }
 
 fn Lobby.forfeit(edit self, edit tx: Tx, loser: Seat, reason: Str) {
-  claim @has_ended(loser.match_id, old self)
+  claim @has_ended(loser.match_id, old self) and @has_updated_rematches(old self)
 
   @tell_both(edit tx, loser.match_id, view.forfeit(loser.bank, reason))
   @finish_match(edit tx, loser.match_id)
@@ -483,6 +531,7 @@ pub fn Lobby.check_clock(edit self, edit tx: Tx, id: ClientId, now: MonotonicTim
   }
 
   claim identical(@waiting, old @waiting) and identical(@practices, old @practices)
+  claim @has_updated_rematches(old self)
 
   // It's the bank to move that loses.
   claim before Lobby.forfeit(lobby, _, loser, _) {
@@ -551,6 +600,10 @@ spec fn Match.continues(self, was: Match) -> Bool {
 
 // Whether all that has changed is what clients have been told.
 spec fn Lobby.is_as_it_was(self, was: Lobby) -> Bool {
+  @is_as_it_was_but_for_rematches(was) and identical(@rematches, was.rematches)
+}
+
+spec fn Lobby.is_as_it_was_but_for_rematches(self, was: Lobby) -> Bool {
   identical(@matches, was.matches)
     and identical(@waiting, was.waiting)
     and identical(@practices, was.practices)
@@ -559,6 +612,7 @@ spec fn Lobby.is_as_it_was(self, was: Lobby) -> Bool {
 
 spec fn Lobby.has_same_rows(self, was: Lobby) -> Bool {
   identical(@clients, was.clients)
+    and identical(@rematches, was.rematches)
     and identical(@waiting, was.waiting)
     and (every id: MatchId { @keeps_game(id, was) })
     and every id: ClientId { @keeps_practice(id, was) }
@@ -616,6 +670,25 @@ spec fn Lobby.has_paired(
         or (activity(@clients, other) == activity(was.clients, other)
           and @keeps_practice(other, was))
     }
+}
+
+// Whether the two are in a new game, with `id` on that bank and everyone else as they were. The
+// opponent has to get ready if they were practicing.
+spec fn Lobby.has_seated(
+  self,
+  id: ClientId,
+  bank: Bank,
+  opponent: ClientId,
+  clock: TurnClock,
+  was: Lobby,
+) -> Bool {
+  (west, east) = if bank is :west { (id, opponent) } else { (opponent, id) }
+  unready = if was.practices.has(opponent) { some(bank.opposite()) } else { none }
+  @has_new_game(west, east, clock, unready) and every other: ClientId {
+    other == id
+      or other == opponent
+      or (activity(@clients, other) == activity(was.clients, other) and @keeps_practice(other, was))
+  }
 }
 
 spec fn Lobby.has_new_game(

@@ -145,6 +145,7 @@ spec fn Lobby.keeps_other_practices(self, id: ClientId, was: Lobby) -> Bool {
 spec fn Lobby.has_only_practiced(self, id: ClientId, was: Lobby) -> Bool {
   identical(@matches, was.matches)
     and identical(@waiting, was.waiting)
+    and identical(@rematches, was.rematches)
     and @keeps_other_practices(id, was)
     and every client: ClientId { activity(@clients, client) == activity(was.clients, client) }
 }

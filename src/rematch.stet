@@ -7,6 +7,8 @@ data Rematch { opponent: ClientId, bank: Bank, pace: Pace, has_asked: Bool = fal
 
 // Ends a game that has a result, and whose players are both staying.
 fn Lobby.finish_match(edit self, edit tx: Tx, id: MatchId) {
+  claim @has_ended(id, old self) and @has_updated_rematches(old self)
+
   @tell_both(edit tx, id, "Type rematch to play again, with the banks swapped.")
   (west, east, pace) = (@player(id, :west), @player(id, :east), @matches.at(id).clock.pace)
   @end_match(id)
@@ -15,6 +17,12 @@ fn Lobby.finish_match(edit self, edit tx: Tx, id: MatchId) {
 }
 
 fn Lobby.ask_for_rematch(edit self, edit tx: Tx, id: ClientId, now: MonotonicTime) {
+  claim succeeds == (old @rematches).has(id)
+  claim if succeeds { @has_taken_request(id, now, old self) } else { identical(self, old self) }
+  claim every match_id: MatchId {
+    if old @matches.has(match_id) { @keeps_game(match_id, old self) }
+  }
+
   if @clients.at(id).activity is :playing(_) { fail SeatError.already_playing }
   own = @rematches.get(id) else fail SeatError.no_rematch
   if @rematches.at(own.opponent).has_asked {
@@ -29,7 +37,72 @@ fn Lobby.ask_for_rematch(edit self, edit tx: Tx, id: ClientId, now: MonotonicTim
 }
 
 fn Lobby.drop_rematch(edit self, id: ClientId) {
+  claim @has_dropped_rematches(id, id, old self)
+
   own = @rematches.get(id) else return
   @rematches.remove(own.opponent)
   @rematches.remove(id)
+}
+
+// ## Terms for the claims
+
+// Whether this, which is `id`'s, and the opponent's are two sides of one rematch.
+spec fn Rematch.mirrors(self, id: ClientId, theirs: Rematch) -> Bool {
+  theirs.opponent == id
+    and theirs.bank != @bank
+    and theirs.pace == @pace
+    and not (theirs.has_asked and @has_asked)
+}
+
+spec fn Lobby.has_been_asked(self, id: ClientId) -> Bool {
+  @rematches.get(id) is some(own)
+    and @rematches.get(own.opponent) is some(theirs)
+    and theirs.has_asked
+}
+
+// Whether the rematch has begun, if the opponent had asked, or else only the request is new.
+spec fn Lobby.has_taken_request(self, id: ClientId, now: MonotonicTime, was: Lobby) -> Bool {
+  own = was.rematches.get(id) else return false
+  if was.has_been_asked(id) {
+    @has_seated(id, own.bank, own.opponent, TurnClock { pace: own.pace, started: now }, was)
+      and @has_dropped_rematches(id, own.opponent, was)
+  } else {
+    @is_as_it_was_but_for_rematches(was)
+      and @rematches.get(id) == Rematch { ..own, has_asked: true }
+      and every other: ClientId {
+        other == id or @rematches.get(other) == was.rematches.get(other)
+      }
+  }
+}
+
+// Whether every rematch is as `rematch_since` says.
+spec fn Lobby.has_updated_rematches(self, was: Lobby) -> Bool {
+  every id: ClientId { @rematches.get(id) == @rematch_since(id, was) }
+}
+
+// Each player of a game that has just ended can ask for the other bank at the same pace, and has
+// yet to. Any other rematch is as it was, unless one of its players is now in a game.
+spec fn Lobby.rematch_since(self, id: ClientId, was: Lobby) -> Rematch? {
+  if was.seat_of(id) is some(seat) and not @matches.has(seat.match_id) {
+    ended = try was.matches.get(seat.match_id)
+    (opponent, bank) = if id == ended.west {
+      (ended.east, Bank.east)
+    } else {
+      (ended.west, Bank.west)
+    }
+
+    return Rematch { opponent, bank, pace: ended.clock.pace, has_asked: false }
+  }
+
+  own = try was.rematches.get(id)
+  if @seat_of(id) is none and @seat_of(own.opponent) is none { own } else { none }
+}
+
+// Whether any rematch of those two clients is gone, and every other is as it was.
+spec fn Lobby.has_dropped_rematches(self, one: ClientId, other: ClientId, was: Lobby) -> Bool {
+  every id: ClientId {
+    opponent = was.rematches.get(id)?.opponent
+    is_theirs = id == one or id == other or opponent == one or opponent == other
+    @rematches.get(id) == if is_theirs { none } else { was.rematches.get(id) }
+  }
 }
