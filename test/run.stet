@@ -43,7 +43,10 @@ fn main() {
   play_games(wests, easts)
   _ = read_through(deaf, "West goes first.")
 
-  // The shutdown comes in the middle of a second round, and mustn't hand anyone a win.
+  start_rematches(wests, easts)
+  play_games(wests: easts, easts: wests)
+
+  // The shutdown comes in the middle of a third round, and mustn't hand anyone a win.
   start_games(wests, easts)
 
   // On Windows, :term is a kill.
@@ -65,6 +68,17 @@ fn start_games(wests: [net.Conn], easts: [net.Conn]) {
 
   for west in wests { _ = read_through(west, "Your move, West (push 1 of 24)") }
   for east in easts { _ = read_through(east, "West to move (push 1 of 24).\n") }
+}
+
+// Both players of every game ask at once.
+fn start_rematches(wests: [net.Conn], easts: [net.Conn]) {
+  for game in 0..games {
+    wests[game].add("rematch\n".bytes)
+    easts[game].add("rematch\n".bytes)
+  }
+
+  for was_east in easts { _ = read_through(was_east, "Your move, West (push 1 of 24)") }
+  for was_west in wests { _ = read_through(was_west, "West to move (push 1 of 24).\n") }
 }
 
 // Every game makes its first push, then every game its second, and so on.
