@@ -42,6 +42,7 @@ Pushing into your opponent's land wins a little at once. But a loop that's cut o
 | `play` | play the next person who asks |
 | `play otter` | play the next person who gives the same word, with 24 hours for each push |
 | `practice`, or `practice hard east` | play the computer, even while you wait for a person |
+| `rematch` | ask your last opponent to play again, with the banks swapped, or accept their request |
 | `push g5`, or `g5` | push a bend |
 | `try g5` | see what that push would do |
 | `moves` | list every legal push, and what it would score |
@@ -53,12 +54,17 @@ Pushing into your opponent's land wins a little at once. But a loop that's cut o
 
 A command that isn't allowed gets one line that begins with `Refused:`. Leaving or losing your connection forfeits the game. Games are kept in memory, and end if the server stops.
 
+## Rematches
+After a game against a person, either of you can type `rematch`, and the other is told. Once you both have, a new game begins from the usual opening. Each of you has the other bank, and the same time for each push as before.
+
+A request has no time limit, and you can wait for someone else or practice meanwhile. It isn't a place in line, so it doesn't stop you from being disconnected after 30 silent minutes. There's no rematch to be had once either of you has left, or has begun another game against a person.
+
 ## Practice
 `practice` can be followed by a level (`easy`, `medium` or `hard`) and a bank (`west` or `east`), in either order. The defaults are medium and West. There's no time limit, but unless you're waiting for a person too, you're disconnected after 30 silent minutes.
 
 The computer looks ahead one push at easy, two at medium and four at hard, counting its own, or to the game's end if that's sooner. It makes the push that leaves it the best lead in points there, assuming that both sides push for their own best lead. It chooses among equal pushes at random. What you type while it's thinking is answered afterward.
 
-You can type `play` before or during practice, and you keep your place in line through any number of practice games. When you're paired, your practice ends with no result. If it was the other's `play` that ended it, you can't push or resign until you type `ready`, so that a push meant for the old board doesn't land on the new one. Your clock is already running.
+You can type `play` before or during practice, and you keep your place in line through any number of practice games. When you're paired, your practice ends with no result. If it was the other's `play` or `rematch` that ended it, you can't push or resign until you type `ready`, so that a push meant for the old board doesn't land on the new one. Your clock is already running.
 
 ## What's proved
 **The river**
@@ -86,12 +92,18 @@ You can type `play` before or during practice, and you keep your place in line t
 - Both players of every game between people are clients that are still in the lobby, and each has that one seat. When a client leaves the lobby, its game ends, and no other does. The lobby hands back all that it had yet to be sent.
 - Nobody is practicing and playing a person at once, or practicing after leaving the lobby. Any client that isn't in a game can practice, at the level and on the bank that it asked for.
 - Any client that isn't playing a person can ask for a game. It becomes East in a new one with whoever was waiting on the same word, or else waits on that word, and keeps any practice. Nobody else is moved.
-- Until it leaves the lobby, a client that's waiting keeps its place through any command but `play`, through its practice, and when others leave or run out of time.
-- No command changes or ends a game that its client isn't playing in, except that `play` ends the practice of whoever it pairs with. In its own game, a client can push only for its own bank, and only a push, a resignation or being paired changes its board or ends it. A push ends it just when no legal push is left. A refused command changes nothing.
-- A player has to get ready just when the other's `play` ended their practice. Their pushes and resignation are then refused until they type `ready`, which is accepted only from such a player.
+- Until it leaves the lobby, a client that's waiting keeps its place through any command but `play` or the `rematch` that begins its game, through its practice, and when others leave or run out of time.
+- No command changes or ends a game that its client isn't playing in, except that `play` or `rematch` ends the practice of whoever it pairs with. In its own game, a client can push only for its own bank, and only a push, a resignation or being paired changes its board or ends it. A push ends it just when no legal push is left. A refused command changes nothing.
+- A player has to get ready just when the other's `play` or `rematch` ended their practice. Their pushes and resignation are then refused until they type `ready`, which is accepted only from such a player.
+
+**A rematch**
+- Both players can ask for one after a last push, a resignation or a loss on time, until either leaves or begins another game against a person. At any other time, `rematch` is refused.
+- It begins just when both players have asked since their game ended. Nobody can ask in another's name, and no command but `play` or `rematch` begins a game between people.
+- Each player has the other bank, and the same time for each push.
+- A request that has to wait changes no game, no practice and nobody's place in line. A rematch that begins moves nobody but its two players.
 
 **The clock**
-- In a game between people, the first turn starts when the game does, and each later one at the push before it, with the whole limit: 10 minutes, or 24 hours if the game was begun with a word. No other command changes the time that's left.
+- In a game between people, the first turn starts when the game does, and each later one at the push before it, with the whole limit: 10 minutes, or 24 hours if the game was begun with a word. A rematch has its last game's limit. No other command changes the time that's left.
 - Checking a client's clock ends a game just when it's that client's turn there and the whole limit has gone by, and it's that client's bank that loses. That the clock is checked on time is only tested.
 
 The game's rules are proved to make a push and reach a verdict without a panic or a hang. The computer's and the lobby's proofs are about calls that return, so they don't rule those out. The proofs stop at the lobby's edge, and don't cover the connections or any text.
@@ -103,10 +115,10 @@ The game's rules are proved to make a push and reach a verdict without a panic o
 - That the computer is asked for its push on each of its turns, that it varies among equal pushes, and that a hint is hard's push and never comes after the practice has ended.
 - That the warning and the loss come on time, with one result for both players, whatever they type and even if they stop reading.
 - Which spellings count as the same word, that a waiting client keeps its place when others connect, who is told what, who wins when a player resigns or leaves, what follows a typo, the limits on silence and on a line, and shutdowns. Those tests run the server on a simulated network, with clients that act at once.
-- The built server plays 200 games at once, beside a client that never reads, and then shuts down cleanly. When it's full, it drops a client that has never typed anything, or else turns the newcomer away. It exits with 1 if its port is taken.
+- The built server plays 200 games at once and then their rematches, beside a client that never reads, and then shuts down cleanly. When it's full, it drops a client that has never typed anything, or else turns the newcomer away. It exits with 1 if its port is taken.
 - Alone with the built server, hard pushes within two seconds for a whole game. While 50 clients keep it thinking, two people's pushes are each answered within half a second, and a shutdown is quick and clean. A full server can give every client a hint without running out of memory.
 
 ## What's checked at run time
 - That the opening's river is a sound one.
 - That the computer has a push to choose from, and that the game accepts the one that it chose.
-- That a client or a game that the lobby looks up is there. If it weren't, that change would be dropped, and the connection that asked for it would end.
+- That a client, a game or a rematch that the lobby looks up is there. If it weren't, that change would be dropped, and the connection that asked for it would end.
