@@ -67,6 +67,10 @@ The computer looks ahead one push at easy, two at medium and four at hard, count
 You can type `play` before or during practice, and you keep your place in line through any number of practice games. When you're paired, your practice ends with no result. If it was the other's `play` or `rematch` that ended it, you can't push or resign until you type `ready`, so that a push meant for the old board doesn't land on the new one. Your clock is already running.
 
 ## What's proved
+The proofs cover the game's rules, the computer's choice and the *lobby*, which is the server's record of who is connected, waiting, practicing and playing. They don't cover the connections, or any text that a player sees, including the line that names the winner.
+
+The game's rules are proved to make a push and decide the result without a crash or a hang. The other proofs don't rule those out.
+
 **The river**
 - It's always one unbroken path from the source to the sea, and never visits a cell twice or rests against itself.
 - Every cell that isn't river is on exactly one bank, and no dry walk leads from one bank to the other. Every dry cell on the western half of the rim is West's, and on the eastern half East's.
@@ -86,15 +90,18 @@ You can type `play` before or during practice, and you keep your place in line t
 
 **The computer**
 - It chooses among just the best legal pushes for its level: those that trying every line of play, one, two or four pushes deep, would find.
-- The lobby makes its push just when it's the computer's turn in that client's practice, and the push was chosen for that level and for the game as it stands. That changes no other game, and nobody's place in line.
+- A push that it offers is made just when it's the computer's turn, and the push was chosen for that practice's level and for the game as it stands. That changes no other game, and nobody's place in line.
 
 **The lobby**
-- Both players of every game between people are clients that are still in the lobby, and each has that one seat. When a client leaves the lobby, its game ends, and no other does. The lobby hands back all that it had yet to be sent.
-- Nobody is practicing and playing a person at once, or practicing after leaving the lobby. Any client that isn't in a game can practice, at the level and on the bank that it asked for.
-- Any client that isn't playing a person can ask for a game. It becomes East in a new one with whoever was waiting on the same word, or else waits on that word, and keeps any practice. Nobody else is moved.
-- Until it leaves the lobby, a client that's waiting keeps its place through any command but `play` or the `rematch` that begins its game, through its practice, and when others leave or run out of time.
-- No command changes or ends a game that its client isn't playing in, except that `play` or `rematch` ends the practice of whoever it pairs with. In its own game, a client can push only for its own bank, and only a push, a resignation or being paired changes its board or ends it. A push ends it just when no legal push is left. A refused command changes nothing.
-- A player has to get ready just when the other's `play` or `rematch` ended their practice. Their pushes and resignation are then refused until they type `ready`, which is accepted only from such a player.
+- Nobody is in two games at once, counting practice, and nobody is left in a game whose other player has gone.
+- When you leave, your game or practice ends, and no other does. The lobby hands over any news that it still holds for you. Sending it is only tested.
+- If you aren't in a game, you can practice, at the level and on the bank that you ask for.
+- If you aren't playing a person, you can type `play`. You become East against whoever was waiting on the same word. If nobody was, you wait on that word, and keep any practice. Nobody else is moved.
+- You keep your place in line until you leave, type `play` again or begin a game against a person. That a new connection can't disturb it is only tested.
+- No command changes or ends someone else's game, except that `play` or `rematch` ends the practice of whoever it pairs you with.
+- You can push only for your own bank. No command changes your board or ends your game but a push, a resignation or one that pairs you. A push ends the game just when no legal push is left.
+- A refused command changes nothing.
+- You have to type `ready` just when the other's `play` or `rematch` ended your practice. Until then, you can't push or resign. At any other time, `ready` is refused.
 
 **A rematch**
 - Both players can ask for one after a last push, a resignation or a loss on time, until either leaves or begins another game against a person. At any other time, `rematch` is refused.
@@ -103,10 +110,9 @@ You can type `play` before or during practice, and you keep your place in line t
 - A request that has to wait changes no game, no practice and nobody's place in line. A rematch that begins moves nobody but its two players.
 
 **The clock**
-- In a game between people, the first turn starts when the game does, and each later one at the push before it, with the whole limit: 10 minutes, or 24 hours if the game was begun with a word. A rematch has its last game's limit. No other command changes the time that's left.
-- Checking a client's clock ends a game just when it's that client's turn there and the whole limit has gone by, and it's that client's bank that loses. That the clock is checked on time is only tested.
-
-The game's rules are proved to make a push and reach a verdict without a panic or a hang. The computer's and the lobby's proofs are about calls that return, so they don't rule those out. The proofs stop at the lobby's edge, and don't cover the connections or any text.
+- In a game between people, each turn has the whole limit: 10 minutes, or 24 hours if the game was begun with a word. A rematch has its last game's limit.
+- The first turn starts when the game does, and each later one at the push before it. No other command changes the time that's left.
+- When the server checks your clock, your game ends just when it's your turn and the whole limit has gone by. Until that check, even a late push counts. That the check comes on time, and that you're named as the loser, is only tested.
 
 ## What's only tested
 - The board's shape and which cells touch, which the proofs build on, and the position that a game starts from. Random games are compared with a separate, plain version of the rules.
@@ -114,7 +120,7 @@ The game's rules are proved to make a push and reach a verdict without a panic o
 - That a line is read as the right command and run for the client that sent it, and that when a connection ends, its client leaves the lobby and is sent the rest of its news.
 - That the computer is asked for its push on each of its turns, that it varies among equal pushes, and that a hint is hard's push and never comes after the practice has ended.
 - That the warning and the loss come on time, with one result for both players, whatever they type and even if they stop reading.
-- Which spellings count as the same word, that a waiting client keeps its place when others connect, who is told what, who wins when a player resigns or leaves, what follows a typo, the limits on silence and on a line, and shutdowns. Those tests run the server on a simulated network, with clients that act at once.
+- Which spellings count as the same word, who is told what, who wins when a player resigns, leaves or runs out of time, what follows a typo, the limits on silence and on a line, and shutdowns. Those tests run the server on a simulated network, with clients that act at once.
 - The built server plays 200 games at once and then their rematches, beside a client that never reads, and then shuts down cleanly. When it's full, it drops a client that has never typed anything, or else turns the newcomer away. It exits with 1 if its port is taken.
 - Alone with the built server, hard pushes within two seconds for a whole game. While 50 clients keep it thinking, two people's pushes are each answered within half a second, and a shutdown is quick and clean. A full server can give every client a hint without running out of memory.
 
