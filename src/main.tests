@@ -1571,3 +1571,86 @@ test "a line that's begun has its five minutes, and no more, if a request comes 
     }
   })
 }
+
+// ## Long and unfinished lines
+
+const too_long = "Refused: that line is too long.\n"
+const too_long_for_newcomer = "That line is too long. Goodbye.\n"
+
+test "a player's long line is refused once, and none of it is carried out" {
+  line = each("x".repeat(300) + " resign", "resign".pad_end(300), "x".repeat(100_000))
+  with_server(() => {
+    start_game("ann", "bob", "play otter\n")
+    expect send("ann", "{line}\n") == too_long and receive("bob") == ""
+    expect last_line(take_turns("l4").0) == "East to move (push 2 of 24)."
+  })
+}
+
+test "a long line before any command closes the connection, whether or not it's finished" {
+  (before, ending) = (each("", "\n"), each("", "\n"))
+  with_server(() => {
+    connect(["ann"])
+    reply = write_bytes("ann", before + "x".repeat(300) + ending, 1s)
+    expect reply.bytes().utf8_lossy() == too_long_for_newcomer and reply.is_closed()
+  })
+}
+
+test "a player can leave a line unfinished for hours, and hears the news meanwhile" {
+  begun = each(" ", "x".repeat(300))
+  with_server(() => {
+    start_game("ann", "bob", "play otter\n")
+    expect send("bob", begun) == ""
+    wait(2h, jumps: 10)
+    expect send_briefly("ann", "l4\n").starts_with("West pushes l4.\n")
+    expect send_briefly("bob", "").starts_with("West pushes l4.\n")
+    if begun != " " {
+      expect send("bob", "m5\n") == too_long and receive("ann") == ""
+    }
+
+    heard = send("bob", "m5\n")
+    expect heard.starts_with("East pushes m5.\n")
+    expect last_line(heard) == "West to move (push 3 of 24)."
+  })
+}
+
+test "a player whose line is unfinished is warned, and loses on time" {
+  with_server(() => {
+    connect(["ann", "bob"])
+    start = start_clock("play", "10 minutes")
+    expect send("ann", each(" ", "x".repeat(300))) == ""
+    expect_news_at(start, 9m, ann: warning, bob: "")
+    expect_news_at(start, 10m, ann: west_is_late, bob: west_is_late)
+  })
+}
+
+// Ann sends one more byte of a line at each whole minute before `end`, and hears nothing.
+fn type_slowly(start: Checkpoint, end: Duration) {
+  for minute in 1..end.seconds() / 60 {
+    wait_until(start, minute * 1m)
+    expect send_briefly("ann", "x") == ""
+  }
+}
+
+test "a line that's never finished counts as silence" {
+  with_server(() => {
+    connect(["bob"])
+    _ = send("bob", "play\n")
+    start = checkpoint()
+    _ = send("ann", each("", "\n", "help\n"))
+    type_slowly(start, 30m)
+    expect_news_at(start, 30m, ann: dropped, bob: "")
+  })
+}
+
+test "a waiting client keeps its place while its line is unfinished" {
+  with_server(() => {
+    connect(["ann"])
+    start = checkpoint()
+    expect send("ann", "play\n") == waiting
+    type_slowly(start, 45m)
+    wait_until(start, 45m)
+    connect(["bob"])
+    expect send("bob", "play\n").starts_with(east_begins)
+    expect receive("ann").starts_with(west_begins)
+  })
+}
