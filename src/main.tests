@@ -1654,3 +1654,73 @@ test "a waiting client keeps its place while its line is unfinished" {
     expect receive("ann").starts_with(west_begins)
   })
 }
+
+// The first of two players types a line in pieces, and the second only whole lines.
+type Slip = spaces(Padding) | pause(Pause) | first_enters(Intent) | second_enters(Intent)
+
+table Padding | size: Size {
+  one         | 1
+  some_dozens | 120
+  nearly_all  | 250
+  too_many    | 5000
+}
+
+// No sum of these comes near a limit on time, so there are no ties.
+table Pause | length: Duration {
+  short     | 11m
+  long      | 121m
+  overnight | 11m * 131
+}
+
+type Intent = play | push | resign | rematch
+
+fn Intent.line(self, word: Str, pushes_made: Int) -> Text {
+  match self {
+    :play => "play {word}"
+    :push => whole_game.words().get(pushes_made) else "board"
+    :resign | :rematch => @name
+  }
+}
+
+// Cy and Di do all that Ann and Bob do, but without the slips.
+test "a line's length and its pauses change nothing, except that a long one is refused" (
+  slips: List<Slip>,
+) {
+  set_time_limit(120s)
+  with_server(() => {
+    start_game("ann", "bob", "play otter\n")
+    start_game("cy", "di", "play heron\n")
+    var begun = 0, pushes_made = 0
+    for slip in slips {
+      var ann = Text(), bob = Text(), cy = Text(), di = Text()
+      match slip {
+        :spaces(padding) => {
+          begun += padding.size
+          ann = send_briefly("ann", " ".repeat(padding.size))
+        }
+        :pause(pause) => wait(pause.length, jumps: 4)
+        :first_enters(intent) => {
+          line = intent.line("otter", pushes_made)
+          ann = send_briefly("ann", "{line}\n")
+          cy = if begun + line.size > 256 {
+            too_long + send_briefly("cy", "\n")
+          } else {
+            send_briefly("cy", "{intent.line("heron", pushes_made)}\n")
+          }
+
+          begun = 0
+        }
+        :second_enters(intent) => {
+          bob = send_briefly("bob", "{intent.line("otter", pushes_made)}\n")
+          di = send_briefly("di", "{intent.line("heron", pushes_made)}\n")
+        }
+      }
+
+      heard = [ann + send_briefly("ann", ""), bob + send_briefly("bob", "")]
+      expect heard == [cy + send_briefly("cy", ""), di + send_briefly("di", "")]
+      if heard.any(text => text.contains(dropped)) { break }
+      pushes_made += pushes_in(heard[1]).size
+      if heard[1].contains("The game begins.") { pushes_made = 0 }
+    }
+  })
+}
