@@ -21,6 +21,7 @@
 15. Games between people stay quick while the computer thinks.
 16. A rematch begins only when both players of a game have asked for it since that game ended.
 17. In a rematch, each player has the other bank, and the same time for each push.
+18. A line's being long or unfinished never costs a player their game, their place in line or any news, and never stops their clock.
 
 ## Other rules that a player would notice
 - Each bank starts with three farms.
@@ -28,11 +29,11 @@
 - Case, extra spaces and blank lines don't matter, in any alphabet, though the capital of i is always I. Accents do matter, but not how they're encoded.
 - A line that isn't a command, or whose cell doesn't exist, closes the connection if no command has come before it. The refusal is then followed by a goodbye that says how to begin. Once any command has come, even one that was refused, such a line is only refused.
 - A connection that begins as a web browser's does, with HTTP, TLS or STUN, is closed with no reply.
-- A line of more than 256 bytes closes the connection, as does one that's still unfinished five minutes after it began.
+- A line of more than 256 bytes, not counting its ending, is refused once it's finished, and no part of it is carried out. If no command has come before it, it closes the connection as soon as it's that long.
 - A client that leaves the server's output stuck for a minute, by not reading it, is dropped, and forfeits any game.
 - A push that comes just as the time runs out either counts or is refused, and both players hear the same. If the server is held up for the whole of the last minute, the result comes with no warning.
-- A client that's playing a person or waiting for one is never dropped for silence, so a waiting one can keep its place for any length of time. Any other, even in practice, is dropped 30 minutes after its last line or the end of its last game, whichever is later. Being asked for a rematch doesn't add to that. A line that it has begun by then still gets its five minutes.
-- On a full server, a client that has sent nothing since it connected, five seconds or more ago, is dropped to make room for a newcomer.
+- A client that's playing a person or waiting for one is never dropped for silence, so a waiting one can keep its place for any length of time. Any other, even in practice, is dropped 30 minutes after its last finished line, even a blank or refused one, or the end of its last game, whichever is later. An unfinished line doesn't add to that, and nor does being asked for a rematch.
+- On a full server, a client that hasn't finished a line since it connected, five seconds or more ago, is dropped to make room for a newcomer.
 - `play` while waiting replaces the earlier request. After a game, both players can type `play` again.
 - `practice` takes at most one level and one bank, so `practice easy easy` isn't a command.
 - Lines typed while the computer thinks, about a push or a hint, are answered afterward, in order. Being paired doesn't wait for it: the push is never made, and the hint is refused, as in any game against a person.

@@ -34,7 +34,7 @@ type Activity = browsing | waiting(password: Text) | playing(Seat)
 
 // An outbox needs no limit. It's emptied before each of its client's commands, and an opponent can
 // only add a few messages to it before it's that client's turn.
-data Client { activity: Activity = :browsing, outbox: Text = "", games_begun: Int = 0 }
+data Client { activity: Activity = :browsing, outbox: Text = "", games_ended: Int = 0 }
 
 pub type Lobby {
   clients: Table<ClientId, Client> = Table(),
@@ -181,8 +181,8 @@ pub fn Lobby.depart(edit self, edit tx: Tx, id: ClientId, is_shutdown: Bool = fa
 // Whether the client is playing a person or waiting for one, and so has a reason to be silent.
 pub fn Lobby.is_seated(self, id: ClientId) -> Bool { @clients.at(id).activity is not :browsing }
 
-// How many games against a person the client has begun.
-pub fn Lobby.games_begun(self, id: ClientId) -> Int { @clients.at(id).games_begun }
+// How many games against a person the client has been in that are now over.
+pub fn Lobby.games_ended(self, id: ClientId) -> Int { @clients.at(id).games_ended }
 
 // ## Commands
 
@@ -443,7 +443,6 @@ fn Lobby.start_match(
   @clients.at_to_edit(east).activity = :playing(Seat { match_id: id, bank: :east })
   tx.wake_all(turn_started(west))
   for bank in Bank.all {
-    @clients.at_to_edit(@player(id, bank)).games_begun += 1
     @tell(edit tx, @player(id, bank), manual.game_begins(bank, clock.pace))
     @show_board(edit tx, id, bank)
     if unready == bank {
@@ -505,6 +504,7 @@ fn Lobby.end_match(edit self, id: MatchId) {
 
   for player in [@player(id, :west), @player(id, :east)] {
     @clients.at_to_edit(player).activity = :browsing
+    @clients.at_to_edit(player).games_ended += 1
   }
 
   @matches.remove(id)

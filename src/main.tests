@@ -281,12 +281,7 @@ test "a client that left while waiting isn't paired" {
 test "however a player leaves, the other is told and can play again" {
   with_server(() => {
     start_game("ann", "bob")
-    match each("close", "quit", "long line") {
-      "close" => close("ann")
-      "quit" => expect send("ann", "quit\n") == "Goodbye.\n"
-      else => expect send("ann", "x".repeat(300)) == "That line is too long. Goodbye.\n"
-    }
-
+    if each(true, false) { close("ann") } else { expect send("ann", "quit\n") == "Goodbye.\n" }
     expect receive("bob") == "Game over: West has left, so East wins.\n"
     expect send("bob", "play\n") == waiting
   })
@@ -442,12 +437,12 @@ test "a client without a seat is dropped 30 minutes after its last line" {
   })
 }
 
-test "a line that's begun before the 30 minutes are up gets its five minutes" {
+test "a line may be finished at any time in the 30 minutes" {
   with_server(() => {
     connect(["ann"])
-    wait(29m, jumps: 10)
+    _ = send("ann", each("", "help\n"))
     expect send("ann", "pl") == ""
-    wait(4m)
+    wait(29m + 50s, jumps: 10)
     expect send("ann", "ay\n") == waiting
   })
 }
@@ -467,7 +462,8 @@ test "a player who waited two hours for the result then has 30 minutes" {
 
 type Ending = last_push | resignation | out_of_time | quit | hang_up | long_line | half_line | deaf
 
-// Bob, who is to make the last push, ends the game. Returns whether he's still connected.
+// Bob, who is to make the last push, ends the game or lets his time run out. Returns whether he's
+// still connected.
 fn end_game(ending: Ending) -> Bool {
   match ending {
     :last_push => _ = write_bytes("bob", "e9\n", 0s)
@@ -480,7 +476,7 @@ fn end_game(ending: Ending) -> Bool {
     :deaf => _ = write_bytes("bob", "rules\n".repeat(200), 0s)
   }
 
-  ending is :last_push | :resignation | :out_of_time
+  ending is not (:quit | :hang_up | :deaf)
 }
 
 fn ends_with_result(heard: Str, followed_by: Str) -> Bool {
@@ -509,41 +505,30 @@ test "however a game ends, whoever is still connected has 30 minutes from then" 
   })
 }
 
-test "after a game, a line starts the 30 minutes again, and one that's begun gets its five" {
+test "after a game, a finished line starts the 30 minutes again, and one that's begun doesn't" {
   with_server(() => {
     start_game("ann", "bob")
     start = checkpoint()
     _ = (send("ann", "resign\n"), receive("bob"))
     wait_until(start, 29m)
-    expect send_briefly("ann", "\n") == "" and send_briefly("bob", "pl") == ""
-    wait_until(start, 33m)
-    expect send("bob", "ay\n") == waiting
-    expect_news_at(start, 59m, ann: dropped, bob: "")
-  })
-}
-
-test "a client without a seat has only five minutes for a line, even one that grows" {
-  with_server(() => {
-    connect(["ann"])
-    _ = send("ann", each("", "help\n"))
-    start = checkpoint()
-    expect send("ann", "pl") == ""
-    wait(3m)
-    expect send("ann", "a") == ""
-    wait_until(start, 4m + 50s)
-    expect receive("ann") == ""
-    wait(15s)
-    expect receive("ann") == dropped
+    (line, reply) = each(("\n", ""), ("x".repeat(300) + "\n", too_long))
+    expect send_briefly("ann", line) == reply and send_briefly("bob", "pl") == ""
+    expect_news_at(start, 30m, ann: "", bob: dropped)
+    wait_until(start, 59m - 300ms)
+    expect send_briefly("ann", "") == ""
+    wait_until(start, 59m + 10ms)
+    expect send_briefly("ann", "") == dropped
   })
 }
 
 test "a line may have 256 bytes, and no more" {
   with_server(() => {
-    connect(["ann"])
+    connect(["ann", "bob"])
     ending = each("\n", "\r\n")
-    expect send("ann", "play".pad_end(256) + ending) == waiting
-    reply = write_bytes("ann", "play".pad_end(257) + ending, 1s)
-    expect reply.bytes() == "That line is too long. Goodbye.\n".bytes and reply.is_closed()
+    for _ in 0..2 { expect send("ann", "play".pad_end(256) + ending) == waiting }
+    expect send("ann", "play".pad_end(257) + ending) == too_long
+    reply = write_bytes("bob", "play".pad_end(257) + ending, 1s)
+    expect reply.bytes().utf8_lossy() == too_long_for_newcomer and reply.is_closed()
   })
 }
 
@@ -627,34 +612,6 @@ test "a resignation that comes with a shutdown is announced to both players or t
   })
 }
 
-test "a player who leaves a line unfinished for five minutes is dropped" {
-  with_server(() => {
-    start_game("ann", "bob")
-    expect send("ann", "pu") == ""
-    wait(4m)
-    expect receive("bob") == ""
-    wait(2m)
-    expect receive("bob") == "Game over: West has left, so East wins.\n"
-  })
-}
-
-test "a line is still unfinished if it grows slowly, or if the opponent moves meanwhile" {
-  with_server(() => {
-    start_game("ann", "bob")
-    expect send("bob", "pu") == ""
-    wait(3m)
-    match each("grows", "opponent moves") {
-      "grows" => expect send("bob", "s") == ""
-      else => expect send("ann", "s9\n") != "" and receive("bob") != ""
-    }
-
-    wait(1m + 50s)
-    expect receive("ann") == ""
-    wait(15s)
-    expect receive("ann") == "Game over: East has left, so West wins.\n"
-  })
-}
-
 // ## News for a client that's leaving
 
 // The lines that both players get. Only the one who stays is told that the other has left.
@@ -670,7 +627,7 @@ fn shared_news(heard: Str) -> List<Text> {
 test "both players hear all that happened in a game, however and whenever a connection ends" {
   set_time_limit(120s)
   lines = each("h4\nresign\n", "resign\nplay\n", "h4\n")
-  last_words = each("", "play\n", "quit\n", "x".repeat(300))
+  last_words = each("", "play\n", "quit\n", "x".repeat(300), "x".repeat(300) + "\nquit\n")
   is_shutdown = each(true, false)
   with_server(() => {
     start_game("ann", "bob")
@@ -1556,18 +1513,17 @@ test "a shutdown tells both players when one has asked for a rematch" {
   })
 }
 
-test "a line that's begun has its five minutes, and no more, if a request comes meanwhile" {
+test "a line that's begun can be finished in the 30 minutes, if a request comes meanwhile" {
   with_server(() => {
-    start = checkpoint()
     finish_game()
+    start = checkpoint()
+    expect send_briefly("bob", "\nrem") == ""
     wait_until(start, 29m)
-    expect send_briefly("bob", "rem") == "" and send_briefly("ann", "\n") == ""
-    wait_until(start, 32m)
     ask_for_rematch("ann", "bob")
     if each(true, false) {
       expect send("bob", "atch\n").starts_with(west_begins)
     } else {
-      expect_news_at(start, 34m, ann: "", bob: dropped)
+      expect_news_at(start, 30m, ann: "", bob: dropped)
     }
   })
 }

@@ -8,22 +8,20 @@ import unicode
 import server/listener
 import ./computer { Choice, Level }
 import ./game { Illegal }
+import ./lines { Line }
 import ./lobby { ClientId, SharedLobby }
 import ./protocol { Command }
 import ./refusals { SeatError }
 import ./river { CannotPush }
 
-const max_line_size = 256
-const line_timeout = 5m
 const browsing_timeout = 30m
 
 // How soon the computer notices a shutdown while it's thinking.
 const shutdown_check_interval = 100ms
 
 pub const options: listener.Options = listener.Options {
-  idle_timeout: browsing_timeout,
-  read_timeout: line_timeout,
-  request_read_timeout: line_timeout,  // Otherwise each byte would start the time again.
+  // The reads below time a client's silence, in which only whole lines count.
+  idle_timeout: forever,
   shutdown_timeout: 4s,
   files_per_connection: 0,
   memory_per_connection: 128 << 10,  // Most of this is a game's history.
@@ -80,10 +78,20 @@ fn answer_lines(edit connection: listener.Connection, id: ClientId) {
       continue
     }
 
-    line = read_line_or_output(edit connection, id, has_sent_command) else continue
-    if unicode.trim(line.utf8_lossy()).is_empty() { continue }
+    line = if has_sent_command {
+      read_line(edit connection, id)
+    } else {
+      read_newcomers_line(edit connection)
+    }
 
-    command = protocol.parse(line) catch e {
+    typed = line.typed() else {
+      refuse(id, "that line is too long")
+      continue
+    }
+
+    if unicode.trim(typed.utf8_lossy()).is_empty() { continue }
+
+    command = protocol.parse(typed) catch e {
       refuse(id, refusals.for_line(e))
 
       // A stranger may be speaking some other protocol, but a typo mustn't cost a player the game.
@@ -166,48 +174,58 @@ fn send_output(edit connection: listener.Connection, id: ClientId) {
   connection.send(shared_state.change(SharedLobby, (state, _) => state.take_output(id)))
 }
 
-// Returns none if there's something to send before a line arrives.
-fn read_line_or_output(
-  edit connection: listener.Connection,
-  id: ClientId,
-  has_sent_command: Bool,
-) -> List<u8>? {
-  // A client with a seat isn't dropped for silence. TCP keepalive drops a dead one.
-  is_seated = shared_state.read(SharedLobby, state => state.is_seated(id))
-  connection.idle_timeout = if is_seated { forever } else { browsing_timeout }
+// Until its first command, a client has no news and no game to lose. Its unfinished line stays in
+// the connection's buffer, so that a full listener sees it as silent, and can evict it.
+fn read_newcomers_line(edit connection: listener.Connection) -> Line {
+  deadline = Clock.monotonic() + browsing_timeout
   connection.mark_idle()
-
-  // `idle_timeout` counts from the client's last input, which may be long before its game ended,
-  // and this counts from now. A newcomer skips it, since a full listener can't evict from here.
-  if has_sent_command and not is_seated and wait_without_seat(edit connection, id) is :game_began {
-    return none
-  }
-
-  connection.read_line_or(max_line_size, lobby.output_added(id), () => has_output(id))
-}
-
-type Arrival = input | game_began
-
-// Fails if the client stays silent for too long. A request for a rematch is passed on meanwhile,
-// and gives it no more time.
-fn wait_without_seat(edit connection: listener.Connection, id: ClientId) -> Arrival {
-  (start, games_before) = (Clock.monotonic(), games_begun(id))
-  var time_left = browsing_timeout
   loop {
-    match connection.wait_for_input_or(lobby.output_added(id), time_left, () => has_output(id)) {
-      :input => return :input
-      :condition_met if games_begun(id) > games_before => return :game_began  // It may be over too.
-      :condition_met => send_output(edit connection, id)
-      :timed_out => fail listener.EndReason.idle
+    var line = lines.new()
+    size = line.add(connection.buffered())
+    if line.is_too_long() { fail listener.EndReason.too_long }
+    if line.is_finished {
+      consume(edit connection, size)
+      return line
     }
 
-    connection.mark_idle()
-    time_left = browsing_timeout - (Clock.monotonic() - start)
+    connection.idle_timeout = deadline - Clock.monotonic()
+    connection.fill_buffer()
   }
 }
 
-fn games_begun(id: ClientId) -> Int {
-  shared_state.read(SharedLobby, state => state.games_begun(id))
+// Passes on the client's news until a whole line has come, and fails if it stays silent for too
+// long. Bytes are taken as they come, so the listener has no unfinished request to time or evict.
+fn read_line(edit connection: listener.Connection, id: ClientId) -> Line {
+  connection.idle_timeout = forever
+  var line = lines.new(), silent_since = Clock.monotonic(), games_before = games_ended(id)
+  loop {
+    // A whole game may have gone by since the last look.
+    (is_seated, games) =
+      shared_state.read(SharedLobby, state => (state.is_seated(id), state.games_ended(id)))
+    if games > games_before { (silent_since, games_before) = (Clock.monotonic(), games) }
+
+    // A client with a seat isn't dropped for silence. TCP keepalive drops a dead one.
+    time_left = if is_seated {
+      forever
+    } else {
+      browsing_timeout - (Clock.monotonic() - silent_since)
+    }
+
+    if time_left <= 0s { fail listener.EndReason.idle }
+
+    connection.mark_idle()
+    event = connection.wait_for_input_or(lobby.output_added(id), time_left, () => has_output(id))
+    if event is :input { consume(edit connection, line.add(connection.buffered())) }
+    if line.is_finished { return line }
+    send_output(edit connection, id)
+  }
+}
+
+// Unlike `skip`, a read lets other tasks run, so a flood can't hold up anyone's news or clock.
+fn consume(edit connection: listener.Connection, size: Size) { _ = connection.read_exact(size) }
+
+fn games_ended(id: ClientId) -> Int {
+  shared_state.read(SharedLobby, state => state.games_ended(id))
 }
 
 fn has_output(id: ClientId) -> Bool {

@@ -44,10 +44,11 @@ fn main() {
     panic("a second server on the same port didn't exit with 1")
   }
 
-  // These have said nothing for over five seconds, so they make room for the clients below.
+  // These have finished no line in over five seconds, so they make room for the clients below.
   var silent = List<net.Conn>()
   for _ in 0..slots { silent.push(net.connect("127.0.0.1", port)) }
   for client in silent { expect_reply(client, "Welcome to Oxbow.") }
+  for number in 0..slots by 2 { silent[number].add("pl".bytes) }
   _ = tasks.sleep(6s)
 
   var clients = List<net.Conn>()
@@ -62,9 +63,15 @@ fn main() {
     expect_reply(client, "The server is full. Try again later.\n")
   }
 
+  // These have sent a command, so an unfinished line doesn't cost them their places.
+  for number, client in clients { client.add(" ".repeat(1 + number * 100).bytes) }
+  _ = tasks.sleep(6s)
+
   late = net.connect("127.0.0.1", port)
   expect_reply(late, "The server is full. Try again later.\n")
   if late.next() is not none { panic("the server kept a client that it had no room for") }
+
+  for client in clients { client.add("\n".bytes) }
 
   // There isn't the memory to think about all of these at once.
   for client in clients { practice(client) }

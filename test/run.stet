@@ -40,6 +40,11 @@ fn main() {
   }
 
   start_games(wests, easts)
+
+  // This line is far more than a connection's memory could hold.
+  wests[0].add(("x".repeat(32 << 20) + " resign\n").bytes)
+  _ = read_through(wests[0], "Refused: that line is too long.\n")
+
   play_games(wests, easts)
   _ = read_through(deaf, "West goes first.")
 
