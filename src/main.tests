@@ -1680,3 +1680,31 @@ test "a line's length and its pauses change nothing, except that a long one is r
     }
   })
 }
+
+// ## Telnet
+
+const negotiation: [u8] = [0xff, 0xfb, 0x1f, 0xff, 0xfd, 0x03]
+
+fn send_raw(client: Str, bytes: [u8]) -> Text {
+  write_bytes(client, bytes, 1s).bytes().utf8_lossy()
+}
+
+test "a telnet client that negotiates as it connects can play" {
+  with_server(() => {
+    connect(["ann"])
+    expect send_raw("ann", concat([negotiation, "play\r\n"])) == waiting
+  })
+}
+
+test "telnet's commands get no reply, and backspaces mend a word" {
+  with_server(() => {
+    connect(["ann", "bob"])
+    expect send_raw("ann", concat([negotiation, "\n"])) == ""
+    expect send("ann", "play ottx\u{8}er\n") == waiting
+    heard = send_raw("bob", concat([[0xff, 0xfb, 0x1f, 0x7f], "play ottü\u{7f}er\n"]))
+    expect heard.starts_with(east_begins) and receive("ann").starts_with(west_begins)
+    heard_push = send_raw("ann", concat([[0xff, 0xf4, 0xff, 0xfd, 0x06], "l4\n"]))
+    expect heard_push.starts_with("West pushes l4.\n")
+    expect last_line(heard_push) == "East to move (push 2 of 24)."
+  })
+}
