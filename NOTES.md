@@ -29,7 +29,9 @@
 - Case, extra spaces and blank lines don't matter, in any alphabet, though the capital of i is always I. Accents do matter, but not how they're encoded.
 - A line that isn't a command, or whose cell doesn't exist, closes the connection if no command has come before it. The refusal is then followed by a goodbye that says how to begin. Once any command has come, even one that was refused, such a line is only refused.
 - A connection that begins as a web browser's does, with HTTP, TLS or STUN, is closed with no reply.
-- A line of more than 256 bytes, not counting its ending, is refused once it's finished, and no part of it is carried out. If no command has come before it, it closes the connection as soon as it's that long.
+- Telnet's commands are ignored anywhere in a line, and get no reply. One is `ff` and a byte from `f0` to `f9`, or `ff`, a byte from `fb` to `fe` and any one byte more, even one that would otherwise end the line.
+- With those gone, `08` or `7f` erases the character before it in the line, if there is one. A letter goes with its accents, and a byte that isn't UTF-8 counts as a character.
+- A line of more than 256 bytes as it was sent, not counting its ending, is refused once it's finished, and no part of it is carried out. If no command has come before it, it closes the connection as soon as it's that long.
 - A client that leaves the server's output stuck for a minute, by not reading it, is dropped, and forfeits any game.
 - A push that comes just as the time runs out either counts or is refused, and both players hear the same. If the server is held up for the whole of the last minute, the result comes with no warning.
 - A client that's playing a person or waiting for one is never dropped for silence, so a waiting one can keep its place for any length of time. Any other, even in practice, is dropped 30 minutes after its last finished line, even a blank or refused one, or the end of its last game, whichever is later. An unfinished line doesn't add to that, and nor does being asked for a rematch.
