@@ -1791,3 +1791,42 @@ test "a word is what its typist sees, wherever telnet's commands come and howeve
     }
   })
 }
+
+// ## A request that's off
+
+const request_off = "The request for a rematch is off.\n"
+
+test "play withdraws a request, so the friend isn't left waiting alone" {
+  with_server(() => {
+    finish_game()
+    connect(["cy"])
+    expect send("ann", "rematch\nplay friend\n") == asked + request_off + waiting
+    expect receive("bob") == wants_rematch + request_off
+    ask_for_rematch("bob", "ann")
+
+    expect send("cy", "play friend\n").starts_with(east_begins)
+    heard = receive("ann")
+    expect heard.starts_with(request_off + west_begins) and heard.count(request_off) == 1
+    expect receive("bob") == request_off
+  })
+}
+
+test "whoever stays is told that a request is off, whichever of them had asked" {
+  (leaver, other) = each(("ann", "bob"), ("bob", "ann"))
+  with_server(() => {
+    finish_game()
+    ask_for_rematch("ann", "bob")
+    if each(true, false) { close(leaver) } else { expect send(leaver, "quit\n") == "Goodbye.\n" }
+    expect receive(other) == request_off
+  })
+}
+
+test "the other player's play leaves a request standing, if it has to wait" {
+  with_server(() => {
+    finish_game()
+    ask_for_rematch("ann", "bob")
+    expect send("bob", "play other\n") == waiting and receive("ann") == ""
+    expect send("bob", "rematch\n").starts_with(west_begins)
+    expect receive("ann").starts_with(east_begins)
+  })
+}
