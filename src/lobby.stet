@@ -255,6 +255,9 @@ pub fn Lobby.run(edit self, edit tx: Tx, id: ClientId, command: Command, now: Mo
     succeeds == (old @rematches).has(id) and (fails or @has_taken_request(id, now, old self))
   }
 
+  // **Withdrawn.** No rematch can claim a client that has since gone to look for another game.
+  claim if succeeds and command is :play(_) { not @has_asked(id) }
+
   // No other command begins a game, or asks in anyone's name.
   claim command is :play(_) or accepts or every match_id: MatchId {
     if @matches.has(match_id) { old @matches.has(match_id) }

@@ -137,3 +137,80 @@ test "the computer makes a choice only on its own turn, in the game that it was 
   lobby.push_for_computer(edit tx, bob, late)
   expect not lobby.has_output(bob)
 }
+
+// ## What players are told
+
+// Each of these is one cause of news.
+type Step = play | play_friend | practice | rematch | ready | push | resign | reconnect
+
+// Ann has just finished a game against Bob, and Cy against Di.
+fn lobby_after_games() -> (Lobby, List<ClientId>) {
+  var lobby = Lobby {}, tx = Tx.for_test(), now = Clock.monotonic()
+  ids = Person.all.map(_ => lobby.arrive(edit tx))
+  for id in ids { lobby.run(edit tx, id, :play(""), now) }
+  for id in [ids[0], ids[2]] { lobby.run(edit tx, id, :in_game(:resign), now) }
+  for id in ids { _ = lobby.take_output(id) }
+  (lobby, ids)
+}
+
+// Returns what each person is told.
+fn Lobby.take_step(edit self, edit ids: List<ClientId>, person: Person, step: Step) -> List<Text> {
+  var tx = Tx.for_test(), now = Clock.monotonic()
+  id = ids[Int(person)]
+  match step {
+    :play => @attempt(id, :play(""), now)
+    :play_friend => @attempt(id, :play("otter"), now)
+    :practice => @attempt(id, :practice(:easy, :west), now)
+    :rematch => @attempt(id, :rematch, now)
+    :ready => @attempt(id, :ready, now)
+    :push => if @seat(id) is some(seat) { @attempt(id, @first_legal_push(seat), now) }
+    :resign => @attempt(id, :in_game(:resign), now)
+    :reconnect => {
+      expect @depart(edit tx, id) == ""
+      ids[Int(person)] = @arrive(edit tx)
+    }
+  }
+
+  ids.map(each_id => @take_output(each_id))
+}
+
+// Whether one more `rematch`, from either player, would begin the game.
+fn Lobby.is_request_standing(self, id: ClientId) -> Bool {
+  own = @rematches.get(id) else return false
+  [id, own.opponent].any(accepter => {
+    var draft = copy self
+    draft.attempt(accepter, :rematch, Clock.monotonic())
+    draft.seat(id) is not none
+  })
+}
+
+test "players believe that a request stands just when it does, and hear first that it's off" (
+  steps: List<(Person, Step)>,
+) {
+  off = "The request for a rematch is off.\n"
+  (start, first_ids) = lobby_after_games()
+  var lobby = start, ids = first_ids, believes = [false; 4], has_asked = [false; 4]
+  opening: List<(Person, Step)> = [(:ann, :rematch), (:di, :rematch)]
+  for (person, step) in opening + steps {
+    actor = Int(person)
+    is_withdrawing = has_asked[actor] and step is :play | :play_friend
+    heard = lobby.take_step(edit ids, person, step)
+    if is_withdrawing { expect heard[actor].starts_with(off) }
+    if step is :reconnect { (believes[actor], has_asked[actor]) = (false, false) }
+
+    for at, text in heard {
+      is_off = text.starts_with(off)
+      is_accepted = step is :rematch and text.contains("The game begins.")
+      expect text.count(off) == Int(is_off) and not (is_off and is_accepted)
+      if is_accepted { expect at == actor or has_asked[at] }
+      if is_off or is_accepted {
+        expect believes[at]
+        (believes[at], has_asked[at]) = (false, false)
+      }
+
+      if text.contains("Rematch asked for.") { (believes[at], has_asked[at]) = (true, true) }
+      if text.contains("wants a rematch") { believes[at] = true }
+      expect believes[at] == lobby.is_request_standing(ids[at])
+    }
+  }
+}

@@ -54,6 +54,10 @@ spec fn Rematch.mirrors(self, id: ClientId, theirs: Rematch) -> Bool {
     and not (theirs.has_asked and @has_asked)
 }
 
+spec fn Lobby.has_asked(self, id: ClientId) -> Bool {
+  @rematches.get(id) is some(own) and own.has_asked
+}
+
 spec fn Lobby.has_been_asked(self, id: ClientId) -> Bool {
   @rematches.get(id) is some(own)
     and @rematches.get(own.opponent) is some(theirs)
