@@ -1,8 +1,5 @@
 # Notes
 
-## Open questions
-- Should a player who has asked for a rematch be told when it can no longer be had, because the other has left or begun another game? The ticket gives no such line, so they only find out by typing `rematch` again.
-
 ## What must always hold
 1. The river is one unbroken path from the source to the sea, and never visits a cell twice.
 2. The river never rests against itself. Where it touches, it takes the shortcut.
@@ -22,6 +19,7 @@
 16. A rematch begins only when both players of a game have asked for it since that game ended.
 17. In a rematch, each player has the other bank, and the same time for each push.
 18. A line's being long or unfinished never costs a player their game, their place in line or any news, and never stops their clock.
+19. Nobody is put in a rematch by a request that they've withdrawn, or left waiting on one that's off.
 
 ## Other rules that a player would notice
 - Each bank starts with three farms.
@@ -34,7 +32,7 @@
 - A line of more than 256 bytes as it was sent, not counting its ending, is refused once it's finished, and no part of it is carried out. If no command has come before it, it closes the connection as soon as it's that long.
 - A client that leaves the server's output stuck for a minute, by not reading it, is dropped, and forfeits any game.
 - A push that comes just as the time runs out either counts or is refused, and both players hear the same. If the server is held up for the whole of the last minute, the result comes with no warning.
-- A client that's playing a person or waiting for one is never dropped for silence, so a waiting one can keep its place for any length of time. Any other, even in practice, is dropped 30 minutes after its last finished line, even a blank or refused one, or the end of its last game, whichever is later. An unfinished line doesn't add to that, and nor does being asked for a rematch.
+- A client that's playing a person or waiting for one is never dropped for silence, so a waiting one can keep its place for any length of time. Any other, even in practice, is dropped 30 minutes after its last finished line, even a blank or refused one, or the end of its last game, whichever is later. An unfinished line doesn't add to that, and nor does hearing of a request for a rematch, or that it's off.
 - On a full server, a client that hasn't finished a line since it connected, five seconds or more ago, is dropped to make room for a newcomer.
 - `play` while waiting replaces the earlier request. After a game, both players can type `play` again.
 - `practice` takes at most one level and one bank, so `practice easy easy` isn't a command.
@@ -43,7 +41,9 @@
 - A hint is chosen at random among hard's best pushes, so asking again may name another.
 - `ready` is only needed in the game that interrupted the practice. Once that's over, there's nothing to be ready for.
 - A rematch can be had until either player leaves or begins another game against a person, even against the same one. Any request lapses then.
-- `rematch` works while waiting or practicing, and asking disturbs neither. Nor does `play` or `practice` withdraw a request. When the rematch begins, both players give up any place in line, and any practice ends. The one who asked first then has to type `ready` if they were practicing, whichever bank they have.
+- `rematch` works while waiting or practicing, and asking disturbs neither. When the rematch begins, both players give up any place in line, and any practice ends. The one who asked first then has to type `ready` if they were practicing, whichever bank they have.
+- An accepted `play` withdraws that client's own request, and no other command does. Either player can then ask anew. A request that's made while already waiting stands, until the next `play`.
+- When a request is withdrawn or lapses, both players are told once that it's off, before any other line from the same cause. One who is leaving isn't told, and nobody is when a shutdown ends it.
 - The news, `try` and `moves` give a push's effects in this order: the cells eroded, the farms and then the lake washed away, each new oxbow, and the farms and then the lake handed to West, and then to East. Cells that are washed away are in the order eroded, and those handed over in reading order. An eroded cell of lake is washed away, and never handed over, even if it ends up in a new oxbow.
 - `try` and `moves` work on either player's turn, and the opponent isn't told.
 - At a shutdown, clients are told so, and unfinished games have no result, unless a player's time runs out before either connection has ended. Commands that have already arrived are still answered, as far as a limit of four seconds allows, but a game ends as soon as either player's connection does. The computer stops thinking, so a client that's waiting for its push or a hint is only told of the shutdown, and its later lines aren't answered.

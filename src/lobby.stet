@@ -172,6 +172,7 @@ pub fn Lobby.depart(edit self, edit tx: Tx, id: ClientId, is_shutdown: Bool = fa
     }
   }
 
+  if not is_shutdown { @call_off_request(edit tx, id) }
   @drop_rematch(id)
   @practices.remove(id)
   @clients.remove(id)
@@ -263,7 +264,13 @@ pub fn Lobby.run(edit self, edit tx: Tx, id: ClientId, command: Command, now: Mo
     if @matches.has(match_id) { old @matches.has(match_id) }
   }
 
-  claim if succeeds and command is not :rematch { @has_updated_rematches(old self) }
+  claim if succeeds and command is not :rematch {
+    if command is :play(_) {
+      @has_withdrawn(id, old self)
+    } else {
+      @has_updated_rematches(old self)
+    }
+  }
 
   // **Own place.** No other command costs anyone their place in line.
   claim command is :play(_) or accepts or identical(@waiting, old @waiting)
@@ -281,7 +288,7 @@ pub fn Lobby.run(edit self, edit tx: Tx, id: ClientId, command: Command, now: Mo
     :ready => @get_ready(edit tx, id)
     :rules => @tell(edit tx, id, manual.rules)
     :help => @tell(edit tx, id, manual.help)
-    :quit => @tell(edit tx, id, "Goodbye.")
+    :quit => {}  // The client's task says goodbye, after `depart`.
   }
 }
 
@@ -289,7 +296,7 @@ fn Lobby.find_opponent(edit self, edit tx: Tx, id: ClientId, password: Str, now:
   claim fails == ((old self).seat_of(id) is not none)
   claim if fails { identical(self, old self) }
   claim if succeeds {
-    @has_paired(id, password, now, old self) and @has_updated_rematches(old self)
+    @has_paired(id, password, now, old self) and @has_withdrawn(id, old self)
   }
 
   claim every match_id: MatchId {
@@ -297,6 +304,7 @@ fn Lobby.find_opponent(edit self, edit tx: Tx, id: ClientId, password: Str, now:
   }
 
   if @clients.at(id).activity is :playing(_) { fail SeatError.already_playing }
+  @withdraw_request(edit tx, id)
   @stop_waiting(id)
   if @waiting.get(password) is some(opponent) {
     prove opponent != id and (old @waiting).get(password) == opponent
@@ -413,9 +421,10 @@ fn Lobby.clear_for_match(edit self, edit tx: Tx, id: ClientId) {
     other == id or activity(@clients, other) == activity(old @clients, other)
   }
 
+  @call_off_request(edit tx, id)
+  @drop_rematch(id)
   @stop_waiting(id)
   @interrupt_practice(edit tx, id)
-  @drop_rematch(id)
 }
 
 fn Lobby.start_match(

@@ -1343,7 +1343,8 @@ test "there's no rematch once the opponent has left, even if they had asked" {
     finish_game()
     if asker is some((first, second)) { ask_for_rematch(first, second) }
     if each(true, false) { close("ann") } else { expect send("ann", "quit\n") == "Goodbye.\n" }
-    expect receive("bob") == "" and send("bob", "rematch\n") == no_rematch
+    expect receive("bob") == if asker is none { "" } else { request_off }
+    expect send("bob", "rematch\n") == no_rematch
   })
 }
 
@@ -1354,6 +1355,7 @@ test "a game that the opponent left is still the last game, and has no rematch" 
     connect(["cy"])
     _ = (send("ann", "play\n"), send("cy", "play\nquit\n"))
     expect receive("ann").ends_with("Game over: East has left, so West wins.\n")
+    expect receive("bob") == request_off
     expect send("ann", "rematch\n") == no_rematch and receive("bob") == ""
   })
 }
@@ -1365,7 +1367,7 @@ test "a request lapses when either player begins a game with someone else" {
     ask_for_rematch("ann", "bob")
     connect(["cy"])
     _ = (send(mover, "play\n"), send("cy", "play\n"), receive(mover))
-    expect send(other, "rematch\n") == no_rematch and receive(mover) == ""
+    expect send(other, "rematch\n") == request_off + no_rematch and receive(mover) == ""
 
     _ = (send("cy", "resign\n"), receive(mover))
     expect send(other, "rematch\n") == no_rematch
@@ -1404,8 +1406,8 @@ test "a request outlasts other commands, and costs nobody their place in line" {
 test "both players give up their places in line for a rematch, which keeps its own time" {
   with_server(() => {
     finish_game()
-    ask_for_rematch("ann", "bob")
     expect send("ann", "play\n") == waiting and send("bob", "play otter\n") == waiting
+    ask_for_rematch("ann", "bob")
     expect send("bob", "rematch\n").starts_with("{west_begins}You have 10 minutes for each push.\n")
     connect(["cy"])
     expect send("cy", "play\nplay otter\n") == waiting.repeat(2)
@@ -1452,8 +1454,8 @@ test "a player who's accepted just as a stranger comes gets one game" {
   with_server(() => {
     finish_game()
     connect(["cy"])
-    ask_for_rematch("ann", "bob")
     _ = send("ann", "play\n")
+    ask_for_rematch("ann", "bob")
     (bob, cy) = simulate(
       only: [],
       () => tasks.all(() => send("bob", "rematch\n"), () => send("cy", "play\n")),
@@ -1463,7 +1465,8 @@ test "a player who's accepted just as a stranger comes gets one game" {
     if ann.starts_with(east_begins) {
       expect bob.starts_with(west_begins) and cy == waiting
     } else {
-      expect bob == no_rematch and cy.starts_with(east_begins)
+      expect bob == request_off + no_rematch and cy.starts_with(east_begins)
+      expect ann.starts_with(request_off + west_begins)
     }
   })
 }
@@ -1475,7 +1478,7 @@ test "asking for a rematch starts the 30 silent minutes again, and being asked d
     _ = send("bob", each("\n", "practice\n"))
     wait_until(start, 20m)
     ask_for_rematch("ann", "bob")
-    expect_news_at(start, 30m, ann: "", bob: dropped)
+    expect_news_at(start, 30m, ann: request_off, bob: dropped)
     wait_until(start, 50m - 1s)
     expect send_briefly("ann", "") == ""
     wait_until(start, 50m)
@@ -1498,7 +1501,7 @@ test "a silent player isn't dropped from a rematch, and has 30 minutes after eve
     expect send("bob", "rematch\nresign\n").ends_with(offer) and receive("ann").ends_with(offer)
     wait_until(end, 10m)
     ask_for_rematch("bob", "ann")
-    expect_news_at(end, 30m, ann: dropped, bob: "")
+    expect_news_at(end, 30m, ann: dropped, bob: request_off)
   })
 }
 
@@ -1523,7 +1526,7 @@ test "a line that's begun can be finished in the 30 minutes, if a request comes 
     if each(true, false) {
       expect send("bob", "atch\n").starts_with(west_begins)
     } else {
-      expect_news_at(start, 30m, ann: "", bob: dropped)
+      expect_news_at(start, 30m, ann: request_off, bob: dropped)
     }
   })
 }
@@ -1828,5 +1831,44 @@ test "the other player's play leaves a request standing, if it has to wait" {
     expect send("bob", "play other\n") == waiting and receive("ann") == ""
     expect send("bob", "rematch\n").starts_with(west_begins)
     expect receive("ann").starts_with(east_begins)
+  })
+}
+
+test "hearing that a request is off gives no more time" {
+  with_server(() => {
+    finish_game()
+    start = checkpoint()
+    _ = send("bob", "\n")
+    ask_for_rematch("ann", "bob")
+    wait_until(start, 20m)
+    expect send("ann", "play\n") == request_off + waiting and receive("bob") == request_off
+    expect_news_at(start, 30m, ann: "", bob: dropped)
+  })
+}
+
+test "a request that's accepted just as it's withdrawn either begins a game or is off" {
+  with_server(() => {
+    finish_game()
+    ask_for_rematch("ann", "bob")
+    heard = simulate(only: [], () => {
+      tasks.map([("ann", "play friend\n"), ("bob", "rematch\n")], ((name, line)) => {
+        send(name, line) + receive(name)
+      })
+    })
+
+    if heard[1].starts_with(west_begins) {
+      expect heard[0].starts_with(east_begins) and heard[0].ends_with(already_playing)
+    } else {
+      expect heard == [request_off + waiting + wants_rematch, request_off + asked]
+    }
+  })
+}
+
+test "when both quit at once, neither hears of the request after their goodbye" {
+  with_server(() => {
+    finish_game()
+    ask_for_rematch("ann", "bob")
+    heard = simulate(only: [], () => tasks.map(["ann", "bob"], name => send(name, "quit\n")))
+    expect heard.sorted() == ["Goodbye.\n", "{request_off}Goodbye.\n"]
   })
 }

@@ -26,6 +26,7 @@ fn Lobby.ask_for_rematch(edit self, edit tx: Tx, id: ClientId, now: MonotonicTim
   if @clients.at(id).activity is :playing(_) { fail SeatError.already_playing }
   own = @rematches.get(id) else fail SeatError.no_rematch
   if @rematches.at(own.opponent).has_asked {
+    @drop_rematch(id)  // The request is met, so nobody is to be told that it's off.
     return @pair(edit tx, id, own.bank, own.opponent, TurnClock { pace: own.pace, started: now })
   }
 
@@ -33,6 +34,23 @@ fn Lobby.ask_for_rematch(edit self, edit tx: Tx, id: ClientId, now: MonotonicTim
   if not own.has_asked {
     @rematches.at_to_edit(id).has_asked = true
     @tell(edit tx, own.opponent, "Your last opponent wants a rematch. Type rematch to accept.")
+  }
+}
+
+fn Lobby.withdraw_request(edit self, edit tx: Tx, id: ClientId) {
+  if @rematches.get(id)?.has_asked != true { return }
+
+  @call_off_request(edit tx, id)
+  @rematches.at_to_edit(id).has_asked = false
+}
+
+// If the client or its last opponent has asked for a rematch, tells both that the request is off.
+fn Lobby.call_off_request(edit self, edit tx: Tx, id: ClientId) {
+  claim @is_as_it_was(old self)
+
+  own = @rematches.get(id) else return
+  if own.has_asked or @rematches.at(own.opponent).has_asked {
+    for player in [id, own.opponent] { @tell(edit tx, player, "The request for a rematch is off.") }
   }
 }
 
@@ -82,6 +100,18 @@ spec fn Lobby.has_taken_request(self, id: ClientId, now: MonotonicTime, was: Lob
 // Whether every rematch is as `rematch_since` says.
 spec fn Lobby.has_updated_rematches(self, was: Lobby) -> Bool {
   every id: ClientId { @rematches.get(id) == @rematch_since(id, was) }
+}
+
+// The same, except that any request of the client's own is gone.
+spec fn Lobby.has_withdrawn(self, id: ClientId, was: Lobby) -> Bool {
+  every other: ClientId {
+    expected = @rematch_since(other, was)
+    if other == id and expected is some(own) {
+      @rematches.get(other) == Rematch { ..own, has_asked: false }
+    } else {
+      @rematches.get(other) == expected
+    }
+  }
 }
 
 // Each player of a game that has just ended can ask for the other bank at the same pace, and has

@@ -42,7 +42,7 @@ fn depart(id: ClientId) -> Text {
 
 pub fn handle_connection(edit connection: listener.Connection) {
   client = Presence { id: shared_state.change(SharedLobby, (state, tx) => state.arrive(edit tx)) }
-  tasks.cancel_when(
+  goodbye = tasks.cancel_when(
     () => answer_lines(edit connection, client.id),
     () => watch_clock(client.id),
   ) catch reason {
@@ -50,12 +50,12 @@ pub fn handle_connection(edit connection: listener.Connection) {
     fail reason
   }
 
-  see_off(edit connection, client.id)
+  see_off(edit connection, client.id, goodbye)
 }
 
 // News can reach a client for as long as it's in the lobby, so it leaves before its last output.
-fn see_off(edit connection: listener.Connection, id: ClientId) {
-  connection.send(depart(id))
+fn see_off(edit connection: listener.Connection, id: ClientId, goodbye: Str = "") {
+  connection.send(depart(id) + goodbye)
   connection.mark_idle()
 }
 
@@ -69,7 +69,8 @@ fn watch_clock(id: ClientId) {
   }
 }
 
-fn answer_lines(edit connection: listener.Connection, id: ClientId) {
+// Returns the last line for the client, once it's to leave.
+fn answer_lines(edit connection: listener.Connection, id: ClientId) -> Text {
   var has_sent_command = false
   loop {
     send_output(edit connection, id)
@@ -96,12 +97,12 @@ fn answer_lines(edit connection: listener.Connection, id: ClientId) {
 
       // A stranger may be speaking some other protocol, but a typo mustn't cost a player the game.
       if has_sent_command { continue }
-      return tell(id, "Goodbye. Connect again, and begin with play, rules or help.")
+      return "Goodbye. Connect again, and begin with play, rules or help.\n"
     }
 
+    if command is :quit { return "Goodbye.\n" }
     has_sent_command = true
     if command is :hint { give_hint(edit connection, id) } else { run(id, command) }
-    if command is :quit { return }
   }
 }
 
