@@ -44,6 +44,7 @@
 - `rematch` works while waiting or practicing, and asking disturbs neither. When the rematch begins, both players give up any place in line, and any practice ends. The one who asked first then has to type `ready` if they were practicing, whichever bank they have.
 - An accepted `play` withdraws that client's own request, and no other command does. Either player can then ask anew. A request that's made while already waiting stands, until the next `play`.
 - When a request is withdrawn or lapses, both players are told once that it's off, before any other line from the same cause. One who is leaving isn't told, and nobody is when a shutdown ends it.
+- A client that's over 64 KB behind in its news may hear of several requests in a row as one. The last that it's told is always how the request stands.
 - The news, `try` and `moves` give a push's effects in this order: the cells eroded, the farms and then the lake washed away, each new oxbow, and the farms and then the lake handed to West, and then to East. Cells that are washed away are in the order eroded, and those handed over in reading order. An eroded cell of lake is washed away, and never handed over, even if it ends up in a new oxbow.
 - `try` and `moves` work on either player's turn, and the opponent isn't told.
 - At a shutdown, clients are told so, and unfinished games have no result, unless a player's time runs out before either connection has ended. Commands that have already arrived are still answered, as far as a limit of four seconds allows, but a game ends as soon as either player's connection does. The computer stops thinking, so a client that's waiting for its push or a hint is only told of the shutdown, and its later lines aren't answered.

@@ -33,7 +33,8 @@ data Seat { match_id: MatchId, bank: Bank }
 type Activity = browsing | waiting(password: Text) | playing(Seat)
 
 // An outbox needs no limit. It's emptied before each of its client's commands, and an opponent can
-// only add a few messages to it before it's that client's turn.
+// only add a few messages to it before it's that client's turn. Requests for a rematch are the
+// exception, which `pass_on_request` deals with.
 data Client { activity: Activity = :browsing, outbox: Text = "", games_ended: Int = 0 }
 
 pub type Lobby {

@@ -214,3 +214,24 @@ test "players believe that a request stands just when it does, and hear first th
     }
   }
 }
+
+test "asking and withdrawing without end can't fill the outbox of a player who isn't reading" {
+  set_time_limit(120s)
+  (start, ids) = lobby_after_games()
+  var lobby = start, tx = Tx.for_test(), now = Clock.monotonic()
+  rounds = each(600, 2000)
+  for _ in 0..rounds {
+    lobby.run(edit tx, ids[0], :rematch, now)
+    lobby.run(edit tx, ids[0], :play("otter"), now)
+    expect lobby.take_output(ids[0]).count(request_off) == 1
+  }
+
+  // Whatever was left out, he's told how things stand.
+  is_standing = each(false, true)
+  if is_standing { lobby.run(edit tx, ids[0], :rematch, now) }
+  heard = lobby.take_output(ids[1])
+  told = heard.count(request_off)
+  expect heard.size < 66 << 10 and told >= 600
+  expect heard
+    == "{request_news}\n{request_off}\n".repeat(told) + "{request_news}\n".repeat(Int(is_standing))
+}
