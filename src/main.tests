@@ -1872,3 +1872,33 @@ test "when both quit at once, neither hears of the request after their goodbye" 
     expect heard.sorted() == ["Goodbye.\n", "{request_off}Goodbye.\n"]
   })
 }
+
+// ## Ending one's own practice
+
+test "a push that's sent with the rematch that ends a practice is refused, and each gets ready" {
+  with_server(() => {
+    finish_game()
+    for player in ["ann", "bob"] { _ = send(player, "practice\n") }
+    ask_for_rematch("ann", "bob")
+    expect send("bob", "rematch\nl4\n").ends_with(type_ready + not_ready)
+    expect receive("ann").ends_with(type_ready)
+
+    heard = send("bob", "ready\nl4\n")
+    expect pushes_in(heard) == ["West pushes l4."]
+    expect last_line(heard) == "East to move (push 2 of 24)."
+    expect send("ann", "m5\n").ends_with(not_ready)
+    expect pushes_in(send("ann", "ready\nm5\n")) == ["East pushes m5."]
+  })
+}
+
+test "a resignation that's sent with the play that ends a practice is refused" {
+  with_server(() => {
+    connect(["ann", "bob"])
+    _ = (send("ann", "play\n"), send("bob", "practice\n"))
+    heard = send("bob", "play\nresign\n")
+    expect heard.starts_with(practice_ends + east_begins)
+    expect heard.ends_with(type_ready + not_ready)
+    expect not receive("ann").contains(type_ready)
+    _ = take_turns("l4")
+  })
+}
