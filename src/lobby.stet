@@ -219,6 +219,13 @@ pub fn Lobby.run(edit self, edit tx: Tx, id: ClientId, command: Command, now: Mo
   claim if is_unready and command is :in_game(:push(_) | :resign) { fails }
   claim if command is :ready { succeeds == is_unready }
 
+  // Whoever goes from practice to a game against a person isn't ready, whatever began that game.
+  claim every client: ClientId {
+    if succeeds and old @practices.has(client) and @seat_of(client) is some(taken) {
+      @is_unready(taken)
+    }
+  }
+
   // Only a push or a resignation changes the client's own game, or its clock, and only `ready`
   // makes a player ready.
   claim if succeeds and seat is some(own) {

@@ -235,3 +235,34 @@ test "asking and withdrawing without end can't fill the outbox of a player who i
   expect heard
     == "{request_news}\n{request_off}\n".repeat(told) + "{request_news}\n".repeat(Int(is_standing))
 }
+
+test "a player who's told that their practice has ended can't push or resign until they're ready" (
+  steps: List<(Person, Step)>,
+) {
+  (start, first_ids) = lobby_after_games()
+  var lobby = start, ids = first_ids, must_get_ready = [false; 4]
+  opening: List<(Person, Step)> = [(:ann, :practice), (:bob, :practice), (:cy, :practice)]
+  for (person, step) in opening + steps {
+    heard = lobby.take_step(edit ids, person, step)
+    if step is :ready { must_get_ready[Int(person)] = false }
+
+    for at, text in heard {
+      if text.contains("The game begins.") {
+        must_get_ready[at] = text.contains("your practice ends here")
+        expect text.ends_with("Type ready to start playing.\n") == must_get_ready[at]
+      }
+
+      seat = lobby.seat(ids[at]) else continue
+      is_their_turn = lobby.seat_to_move(ids[at]) is not none
+      expect lobby.would_accept(ids[at], :in_game(:resign)) == not must_get_ready[at]
+      expect lobby.would_accept(ids[at], lobby.first_legal_push(seat))
+        == (is_their_turn and not must_get_ready[at])
+    }
+  }
+}
+
+fn Lobby.would_accept(self, id: ClientId, command: Command) -> Bool {
+  var draft = copy self, tx = Tx.for_test()
+  draft.run(edit tx, id, command, Clock.monotonic()) catch _ { return false }
+  true
+}
