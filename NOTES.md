@@ -14,7 +14,7 @@
 11. Every farm or lake that a push washes away or hands over is named in its news.
 12. The computer pushes only on its own turn in its own game, and always makes one of the best legal pushes for its level.
 13. Nobody is in two games at once, and practice never costs anyone their place in line.
-14. A player whose practice was interrupted can't push or resign in the new game until they've typed `ready`.
+14. Nobody pushes or resigns in the game that ended their practice until they've typed `ready`.
 15. Games between people stay quick while the computer thinks.
 16. A rematch begins only when both players of a game have asked for it since that game ended.
 17. In a rematch, each player has the other bank, and the same time for each push.
@@ -39,9 +39,9 @@
 - Lines typed while the computer thinks, about a push or a hint, are answered afterward, in order. Being paired doesn't wait for it: the push is never made, and the hint is refused, as in any game against a person.
 - A client that quits or hangs up while the computer is thinking gives up its place once that thinking is done. If it's paired before then, it forfeits that game.
 - A hint is chosen at random among hard's best pushes, so asking again may name another.
-- `ready` is only needed in the game that interrupted the practice. Once that's over, there's nothing to be ready for.
+- Anyone whose practice is ended by a game against a person has to type `ready`, even if their own command began it. If that's both players, each does so for themselves, and neither waits for the other. It's only needed in that game. Once that's over, there's nothing to be ready for.
 - A rematch can be had until either player leaves or begins another game against a person, even against the same one. Any request lapses then.
-- `rematch` works while waiting or practicing, and asking disturbs neither. When the rematch begins, both players give up any place in line, and any practice ends. The one who asked first then has to type `ready` if they were practicing, whichever bank they have.
+- `rematch` works while waiting or practicing, and asking disturbs neither. When the rematch begins, both players give up any place in line, and any practice ends.
 - An accepted `play` withdraws that client's own request, and no other command does. Either player can then ask anew. A request that's made while already waiting stands, until the next `play`.
 - When a request is withdrawn or lapses, both players are told once that it's off, before any other line from the same cause. One who is leaving isn't told, and nobody is when a shutdown ends it.
 - A client that's over 64 KB behind in its news may hear of several requests in a row as one. The last that it's told is always how the request stands.

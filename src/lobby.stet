@@ -19,9 +19,15 @@ pub shared port SharedLobby = SharedState<Lobby>
 pub type ClientId = distinct Int
 type MatchId = distinct Int
 
-// A game in progress, its players, and the clock of the one whose turn it is. `unready` is a player
-// who was paired in the middle of practice, and whose next push may still be meant for that.
-data Match { game: Game, west: ClientId, east: ClientId, clock: TurnClock, unready: Bank? }
+// A game in progress, its players, and the clock of the one whose turn it is.
+data Match { game: Game, west: ClientId, east: ClientId, clock: TurnClock, unready: Unready }
+
+// Who was paired in the middle of practice, and so may still send a push that's meant for that.
+data Unready { west: Bool, east: Bool }
+
+fn Unready.has(self, bank: Bank) -> Bool {
+  if bank is :west { @west } else { @east }
+}
 
 fn Match.player(self, bank: Bank) -> ClientId {
   if bank is :west { @west } else { @east }
@@ -232,7 +238,7 @@ pub fn Lobby.run(edit self, edit tx: Tx, id: ClientId, command: Command, now: Mo
     if command is :in_game(asked) {
       @has_carried_out(asked, own.match_id, now, old self)
     } else if command is :ready {
-      @has_got_ready(own.match_id, old self)
+      @has_got_ready(own, old self)
     } else {
       @keeps_game(own.match_id, old self)
     }
@@ -376,9 +382,7 @@ fn Lobby.run_in_game(
 fn Lobby.get_ready(edit self, edit tx: Tx, id: ClientId) {
   spec own = (old self).seat_of(id)
   claim succeeds == (own is some(seat) and (old self).is_unready(seat))
-  claim if succeeds {
-    own is some(seat) and @has_got_ready(seat.match_id, old self)
-  }
+  claim if succeeds { own is some(seat) and @has_got_ready(seat, old self) }
 
   claim if fails { identical(self, old self) }
   claim every other: MatchId { own?.match_id == other or @keeps_game(other, old self) }
@@ -386,11 +390,14 @@ fn Lobby.get_ready(edit self, edit tx: Tx, id: ClientId) {
   :playing(seat) = @clients.at(id).activity else fail SeatError.nothing_to_be_ready_for
   if @is_ready(seat) { fail SeatError.nothing_to_be_ready_for }
 
-  @matches.at_to_edit(seat.match_id).unready = none
+  edit unready = @matches.at_to_edit(seat.match_id).unready
+  if seat.bank is :west { unready.west = false } else { unready.east = false }
   @show_board(edit tx, seat.match_id, seat.bank)
 }
 
-fn Lobby.is_ready(self, seat: Seat) -> Bool { @matches.at(seat.match_id).unready != seat.bank }
+fn Lobby.is_ready(self, seat: Seat) -> Bool {
+  not @matches.at(seat.match_id).unready.has(seat.bank)
+}
 
 // ## Matches
 
@@ -413,11 +420,11 @@ fn Lobby.pair(
     if old @matches.has(match_id) { @keeps_game(match_id, old self) }
   }
 
-  // The client who has just asked isn't halfway through a push.
-  unready = if @practices.has(opponent) { some(bank.opposite()) } else { none }
+  // Even the client who has just asked may not have known that a game would begin.
+  (west, east) = if bank is :west { (id, opponent) } else { (opponent, id) }
+  unready = Unready { west: @practices.has(west), east: @practices.has(east) }
   @clear_for_match(edit tx, opponent)
   @clear_for_match(edit tx, id)
-  (west, east) = if bank is :west { (id, opponent) } else { (opponent, id) }
   @start_match(edit tx, west, east, clock, unready)
 }
 
@@ -441,7 +448,7 @@ fn Lobby.start_match(
   west: ClientId,
   east: ClientId,
   clock: TurnClock,
-  unready: Bank?,
+  unready: Unready,
 ) {
   proved require west != east
   proved require activity(@clients, west) == :browsing and activity(@clients, east) == :browsing
@@ -465,7 +472,7 @@ fn Lobby.start_match(
   for bank in Bank.all {
     @tell(edit tx, @player(id, bank), manual.game_begins(bank, clock.pace))
     @show_board(edit tx, id, bank)
-    if unready == bank {
+    if unready.has(bank) {
       @tell(edit tx, @player(id, bank), "Type ready to start playing.")
     }
   }
@@ -597,16 +604,23 @@ spec fn Lobby.may_push(self, seat: Seat, bend: Cell) -> Bool {
   @matches.get(seat.match_id) is some(held)
     and held.game.turn() == seat.bank
     and held.game.allows(bend)
-    and held.unready != seat.bank
+    and not @is_unready(seat)
 }
 
 spec fn Lobby.is_unready(self, seat: Seat) -> Bool {
-  @matches.get(seat.match_id) is some(held) and held.unready == seat.bank
+  @matches.get(seat.match_id) is some(held)
+    and if seat.bank is :west { held.unready.west } else { held.unready.east }
 }
 
-spec fn Lobby.has_got_ready(self, id: MatchId, was: Lobby) -> Bool {
-  was.matches.get(id) is some(before)
-    and identical(@matches.get(id), some(Match { ..before, unready: none }))
+// Whether that seat's player is ready, and its game is otherwise as it was, the opponent included.
+spec fn Lobby.has_got_ready(self, seat: Seat, was: Lobby) -> Bool {
+  before = was.matches.get(seat.match_id) else return false
+  unready = Unready {
+    west: before.unready.west and seat.bank is :east,
+    east: before.unready.east and seat.bank is :west,
+  }
+
+  identical(@matches.get(seat.match_id), some(Match { ..before, unready }))
 }
 
 spec fn Lobby.keeps_game(self, match_id: MatchId, was: Lobby) -> Bool {
@@ -664,7 +678,7 @@ spec fn Lobby.has_pushed(self, id: MatchId, bend: Cell, now: MonotonicTime, was:
 }
 
 // Whether the client is playing whoever was waiting on that word, or else is waiting on it, with
-// everyone else as they were. A player who was waiting has to get ready if they were practicing.
+// everyone else as they were. Each player has to get ready if they were practicing.
 spec fn Lobby.has_paired(
   self,
   id: ClientId,
@@ -677,12 +691,10 @@ spec fn Lobby.has_paired(
   (if first == id {
     @waiting.get(password) == id and @keeps_practice(id, was)
   } else {
-    @has_new_game(
-      west: first,
-      east: id,
-      clock,
-      if was.practices.has(first) { some(Bank.west) } else { none },
-    )
+    @has_new_game(west: first, east: id, clock, Unready {
+      west: was.practices.has(first),
+      east: was.practices.has(id),
+    })
   })
     and every other: ClientId {
       other == id
@@ -692,8 +704,8 @@ spec fn Lobby.has_paired(
     }
 }
 
-// Whether the two are in a new game, with `id` on that bank and everyone else as they were. The
-// opponent has to get ready if they were practicing.
+// Whether the two are in a new game, with `id` on that bank and everyone else as they were. Each
+// has to get ready if they were practicing.
 spec fn Lobby.has_seated(
   self,
   id: ClientId,
@@ -703,7 +715,7 @@ spec fn Lobby.has_seated(
   was: Lobby,
 ) -> Bool {
   (west, east) = if bank is :west { (id, opponent) } else { (opponent, id) }
-  unready = if was.practices.has(opponent) { some(bank.opposite()) } else { none }
+  unready = Unready { west: was.practices.has(west), east: was.practices.has(east) }
   @has_new_game(west, east, clock, unready) and every other: ClientId {
     other == id
       or other == opponent
@@ -716,7 +728,7 @@ spec fn Lobby.has_new_game(
   west: ClientId,
   east: ClientId,
   clock: TurnClock,
-  unready: Bank?,
+  unready: Unready,
 ) -> Bool {
   @matches.get(MatchId(@matches_started)) is some(held)
     and (held.west, held.east, held.clock, held.unready) == (west, east, clock, unready)

@@ -1062,14 +1062,11 @@ test "practice goes on after play until someone comes, and then ends for both wi
     (bob, ann) = (send("bob", request), receive("ann"))
     expect ann.starts_with(practice_ends + west_begins)
     expect bob.starts_with(practice_ends + east_begins)
-    expect last_line(bob) == "West to move (push 1 of 24)."
-      and not (ann + bob).contains("Game over")
-
-    // Only the one who didn't see it coming has to get ready.
-    expect ann.ends_with(type_ready) and send("bob", "ready\n") == nothing_to_be_ready_for
+    expect bob.ends_with("\nWest to move (push 1 of 24).\n{type_ready}")
+    expect ann.ends_with(type_ready) and not (ann + bob).contains("Game over")
 
     // Neither practice comes back.
-    _ = (send("bob", "resign\n"), receive("ann"))
+    _ = (send("bob", "ready\nresign\n"), receive("ann"))
     for client in ["ann", "bob"] { expect send(client, "board\n") == not_playing }
   })
 }
@@ -1414,7 +1411,7 @@ test "both players give up their places in line for a rematch, which keeps its o
   })
 }
 
-test "a rematch ends any practice, and whoever asked first has to get ready, on either bank" {
+test "a rematch ends any practice, and both have to get ready, whoever asked first" {
   (asker, other) = each(("ann", "bob"), ("bob", "ann"))
   with_server(() => {
     finish_game()
@@ -1424,7 +1421,8 @@ test "a rematch ends any practice, and whoever asked first has to get ready, on 
 
     heard = [send(other, "rematch\n"), receive(asker)]
     expect heard.all(text => text.starts_with("{practice_ends}The game begins."))
-    expect heard.map(text => text.ends_with(type_ready)) == [false, true]
+    expect heard.all(text => text.ends_with(type_ready))
+    expect send(other, "ready\n").contains("(push 1 of 24)")
     expect send(other, "ready\n") == nothing_to_be_ready_for
 
     // Ann is now East, and Bob needn't wait for her to be ready.
