@@ -529,12 +529,15 @@ fn Lobby.forfeit(edit self, edit tx: Tx, loser: Seat, reason: Str) {
 fn Lobby.end_match(edit self, id: MatchId) {
   claim @has_ended(id, old self)
 
-  for player in [@player(id, :west), @player(id, :east)] {
-    @clients.at_to_edit(player).activity = :browsing
-    @clients.at_to_edit(player).games_ended += 1
-  }
-
+  (west, east) = (@player(id, :west), @player(id, :east))
+  @clients.at_to_edit(west).leave_seat()
+  @clients.at_to_edit(east).leave_seat()
   @matches.remove(id)
+}
+
+fn Client.leave_seat(edit self) {
+  @activity = :browsing
+  @games_ended += 1
 }
 
 // ## Clocks
