@@ -732,6 +732,14 @@ test "the rules give the time for a push" {
   })
 }
 
+test "after the time limits, the rules warn that a machine has to stay awake" {
+  with_server(() => {
+    connect(["ann"])
+    stay = "Stay connected: if your machine sleeps or goes offline, you lose in minutes."
+    expect send("ann", "rules\n").contains("Practice has no time limit.\n{stay}\n")
+  })
+}
+
 // A line, and how much of the time that's left goes by before it's typed.
 data Typing { is_west: Bool, line: Line, percent: Percent }
 
