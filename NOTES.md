@@ -31,7 +31,7 @@
 - With those gone, `08` or `7f` erases the character before it in the line, if there is one. A letter goes with its accents, and a byte that isn't UTF-8 counts as a character.
 - A line of more than 256 bytes as it was sent, not counting its ending, is refused once it's finished, and no part of it is carried out. If no command has come before it, it closes the connection as soon as it's that long.
 - A client that leaves the server's output stuck for a minute, by not reading it, is dropped, and forfeits any game.
-- A push that comes just as the time runs out either counts or is refused, and both players hear the same. If the server is held up for the whole of the last minute, the result comes with no warning.
+- A push that comes just as the time runs out either counts or is refused, and both players hear the same. A late push still counts if the server itself was held up past the limit, since it may have been sent in time. If the server is held up for the whole of the last minute, the result comes with no warning.
 - A client that's playing a person or waiting for one is never dropped for silence, so a waiting one can keep its place for any length of time. Any other, even in practice, is dropped 30 minutes after its last finished line, even a blank or refused one, or the end of its last game, whichever is later. An unfinished line doesn't add to that, and nor does hearing of a request for a rematch, or that it's off.
 - On a full server, a client that hasn't finished a line since it connected, five seconds or more ago, is dropped to make room for a newcomer.
 - `play` while waiting replaces the earlier request. After a game, both players can type `play` again.

@@ -32,6 +32,7 @@ Each player connects with a line-by-line client, such as nc or telnet, and types
 - When the river touches itself, it takes the shortcut. An abandoned loop of three cells or more becomes an oxbow lake, and a shorter one becomes silt. Whatever is now on the other side of the river changes hands.
 - You can't move the river's ends, push it off the board or recreate an earlier position.
 - You have 10 minutes for each push, or 24 hours in a game begun with a word. The time starts when your turn does, only an accepted push stops it, and none is carried over. You're warned with a minute left, and you lose if it runs out.
+- Stay connected, even with 24 hours for a push. If your machine sleeps or goes offline, you forfeit after about three minutes. It can take longer, 15 minutes or so, if the server sends you something meanwhile.
 - The game ends after 24 pushes, or when no bend can be pushed. Each cell of land or silt scores 1, a farm 2 and a lake 3. The higher score wins, and equal scores are a draw.
 
 Pushing into your opponent's land wins a little at once. But a loop that's cut off goes to the bank that it was bulging into, with the farms inside it.

@@ -66,6 +66,7 @@ pub const rules: Text = """
 
   You have {Pace.quick.words} for each push, or {Pace.slow.words} in a game begun with a word. If
   your time runs out, you lose. Practice has no time limit.
+  Stay connected: if your machine sleeps or goes offline, you lose in minutes.
 
   The game ends after {game.max_pushes} pushes, or when no bend can be pushed. The higher score
   wins. Each cell of land scores {Terrain.land.points}, silt {Terrain.silt.points}, a farm {Terrain.farm.points} and a lake {Terrain.lake.points}.
