@@ -50,22 +50,26 @@ Pushing into your opponent's land wins a little at once. But a loop that's cut o
 | `hint` | in practice, see a push that the computer would make at hard |
 | `board` | see the board again |
 | `resign` | give up the game |
-| `ready` | start playing, once an opponent has interrupted your practice |
+| `ready` | start playing, once a game against a person has ended your practice |
 | `rules`, `help`, `quit` | read the rules, list the commands, or leave |
 
-A command that isn't allowed gets one line that begins with `Refused:`. Leaving or losing your connection forfeits the game. Games are kept in memory, and end if the server stops.
+A command that isn't allowed gets one line that begins with `Refused:`. So does a line of more than 256 bytes, though before your first command it closes the connection. You can take your time over a line, but it counts as silence until it's finished. Backspace works, and telnet's own commands are ignored.
+
+Leaving or losing your connection forfeits the game. Games are kept in memory, and end if the server stops.
 
 ## Rematches
 After a game against a person, either of you can type `rematch`, and the other is told. Once you both have, a new game begins from the usual opening. Each of you has the other bank, and the same time for each push as before.
 
-A request has no time limit, and you can wait for someone else or practice meanwhile. It isn't a place in line, so it doesn't stop you from being disconnected after 30 silent minutes. There's no rematch to be had once either of you has left, or has begun another game against a person.
+A request has no time limit, and you can practice meanwhile. It isn't a place in line, so it doesn't stop you from being disconnected after 30 silent minutes. Typing `play` withdraws your request, and either of you can then ask anew. To wait for someone else as well, type `play` first and then `rematch`.
+
+There's no rematch to be had once either of you has left, or has begun another game against a person. When a request is withdrawn or lapses, you're both told that it's off.
 
 ## Practice
 `practice` can be followed by a level (`easy`, `medium` or `hard`) and a bank (`west` or `east`), in either order. The defaults are medium and West. There's no time limit, but unless you're waiting for a person too, you're disconnected after 30 silent minutes.
 
 The computer looks ahead one push at easy, two at medium and four at hard, counting its own, or to the game's end if that's sooner. It makes the push that leaves it the best lead in points there, assuming that both sides push for their own best lead. It chooses among equal pushes at random. What you type while it's thinking is answered afterward.
 
-You can type `play` before or during practice, and you keep your place in line through any number of practice games. When you're paired, your practice ends with no result. If it was the other's `play` or `rematch` that ended it, you can't push or resign until you type `ready`, so that a push meant for the old board doesn't land on the new one. Your clock is already running.
+You can type `play` before or during practice, and you keep your place in line through any number of practice games. When you're paired, your practice ends with no result. Even if it was your own `play` or `rematch` that ended it, you can't push or resign until you type `ready`, so that a push meant for the old board doesn't land on the new one. Your clock is already running.
 
 ## What's proved
 The proofs cover the game's rules, the computer's choice and the *lobby*, which is the server's record of who is connected, waiting, practicing and playing. They don't cover the connections, or any text that a player sees, including the line that names the winner.
@@ -102,11 +106,12 @@ The game's rules are proved to make a push and decide the result without a crash
 - No command changes or ends someone else's game, except that `play` or `rematch` ends the practice of whoever it pairs you with.
 - You can push only for your own bank. No command changes your board or ends your game but a push, a resignation or one that pairs you. A push ends the game just when no legal push is left.
 - A refused command changes nothing.
-- You have to type `ready` just when the other's `play` or `rematch` ended your practice. Until then, you can't push or resign. At any other time, `ready` is refused.
+- You have to type `ready` just when your game against a person ended your practice, whoever's command began it. Until then, you can't push or resign, and your opponent's `ready` doesn't count for you. At any other time, `ready` is refused.
 
 **A rematch**
 - Both players can ask for one after a last push, a resignation or a loss on time, until either leaves or begins another game against a person. At any other time, `rematch` is refused.
-- It begins just when both players have asked since their game ended. Nobody can ask in another's name, and no command but `play` or `rematch` begins a game between people.
+- It begins just when both players have asked since their game ended, and neither request has been withdrawn. Nobody can ask in another's name, and no command but `play` or `rematch` begins a game between people.
+- An accepted `play` withdraws your own request, and leaves the other's unless it begins a game. Telling you both that a request is off is only tested.
 - Each player has the other bank, and the same time for each push.
 - A request that has to wait changes no game, no practice and nobody's place in line. A rematch that begins moves nobody but its two players.
 
@@ -119,13 +124,16 @@ The game's rules are proved to make a push and decide the result without a crash
 - The board's shape and which cells touch, which the proofs build on, and the position that a game starts from. Random games are compared with a separate, plain version of the rules.
 - The text that players see. The news of a push, previews, the list of moves, the drawing, the scores and the result are compared with that plain version in random games, and every farm or lake that a player loses is looked for in the news. The rest, such as the reason for a refusal, has examples.
 - That a line is read as the right command and run for the client that sent it, and that when a connection ends, its client leaves the lobby and is sent the rest of its news.
+- That a long or unfinished line costs nobody a game, a place in line or any news, and stops no clock. Random games with such lines are compared with the same games without them. Random words with backspaces and telnet's commands have to meet the word that was meant.
+- That players are told just when a request for a rematch is off, and when to type `ready`. In random sequences of commands, what each is told is compared with what the lobby would then accept.
 - That the computer is asked for its push on each of its turns, that it varies among equal pushes, and that a hint is hard's push and never comes after the practice has ended.
 - That the warning and the loss come on time, with one result for both players, whatever they type and even if they stop reading.
 - Which spellings count as the same word, who is told what, who wins when a player resigns, leaves or runs out of time, what follows a typo, the limits on silence and on a line, and shutdowns. Those tests run the server on a simulated network, with clients that act at once.
-- The built server plays 200 games at once and then their rematches, beside a client that never reads, and then shuts down cleanly. When it's full, it drops a client that has never typed anything, or else turns the newcomer away. It exits with 1 if its port is taken.
+- The built server plays 200 games at once and then their rematches, beside a client that never reads, and then shuts down cleanly. A line of 32 MB is only refused. When it's full, it drops a client that has never finished a line, or else turns the newcomer away. It exits with 1 if its port is taken.
 - Alone with the built server, hard pushes within two seconds for a whole game. While 50 clients keep it thinking, two people's pushes are each answered within half a second, and a shutdown is quick and clean. A full server can give every client a hint without running out of memory.
 
 ## What's checked at run time
 - That the opening's river is a sound one.
+- That what follows a line's last stray byte is valid UTF-8, when a backspace comes.
 - That the computer has a push to choose from, and that the game accepts the one that it chose.
 - That a client, a game or a rematch that the lobby looks up is there. If it weren't, that change would be dropped, and the connection that asked for it would end.
