@@ -57,6 +57,8 @@ fn Lobby.pass_on_request(edit self, edit tx: Tx, id: ClientId) {
 }
 
 fn Lobby.withdraw_request(edit self, edit tx: Tx, id: ClientId) {
+  claim @is_as_it_was_but_for_rematches(old self) and @has_withdrawn(id, old self)
+
   if @rematches.get(id)?.has_asked != true { return }
 
   @call_off_request(edit tx, id)
