@@ -55,7 +55,7 @@ Pushing into your opponent's land wins a little at once. But a loop that's cut o
 
 A command that isn't allowed gets one line that begins with `Refused:`. So does a line of more than 256 bytes, though before your first command it closes the connection. You can take your time over a line, but it counts as silence until it's finished. Backspace works, and telnet's own commands are ignored.
 
-Leaving or losing your connection forfeits the game. Games are kept in memory, and end if the server stops.
+Unless you're playing a person or waiting for one, you're disconnected after 30 silent minutes. Leaving or losing your connection forfeits the game. Games are kept in memory, and end if the server stops.
 
 ## Rematches
 After a game against a person, either of you can type `rematch`, and the other is told. Once you both have, a new game begins from the usual opening. Each of you has the other bank, and the same time for each push as before.
