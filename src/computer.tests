@@ -1,11 +1,6 @@
 import random
+import ./game { after }
 import ./model { Board }
-
-fn after(bends: Str) -> Game {
-  var game = Game()
-  for bend in hex.cells(bends) { game = game.after(bend) }
-  game
-}
 
 fn best_names(game: Game, level: Level) -> List<Text> {
   best_bends(game, level).map(bend => "{bend}").sorted()

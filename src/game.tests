@@ -1,10 +1,12 @@
 import random
 import ./model { Board, Spot }
 import ./river
+import /test/support/sample_games
 
 fn cell(name: Str) -> Cell { hex.cells(name)[0] }
 
-fn after(bends: Str) -> Game {
+// The game after those pushes from the opening.
+pub fn after(bends: Str) -> Game {
   var game = Game()
   for bend in hex.cells(bends) { _ = game.play(game.turn(), bend) }
   game
@@ -28,24 +30,9 @@ test "a push that recreates an earlier position is refused" {
 
 test "after twelve pushes each, the higher score wins" {
   (bends, west, east, verdict) = each(
-    (
-      "s9 r8 n2 h4 i7 p10 k7 l6 l12 q11 j12 l4 p12 o3 n4 o3 q3 n4 m3 k3 i3 l2 s11 n2",
-      131,
-      54,
-      Verdict.won(:west),
-    ),
-    (
-      "h4 r10 l12 j4 i7 g7 m11 o11 n10 l10 k11 f8 j12 h6 n2 i7 p2 h8 g9 h12 g11 r2 i11 e9",
-      62,
-      105,
-      Verdict.won(:east),
-    ),
-    (
-      "l4 n2 l12 h4 i3 f4 k3 k11 h2 j10 j2 l10 q7 i3 j4 k5 m7 l8 j12 k3 m9 j4 i11 m11",
-      96,
-      96,
-      Verdict.drawn,
-    ),
+    (sample_games.west_wins, 131, 54, Verdict.won(:west)),
+    (sample_games.east_wins, 62, 105, Verdict.won(:east)),
+    (sample_games.drawn, 96, 96, Verdict.drawn),
   )
   var game = after(bends)
   expect game.position().score(:west) == west and game.position().score(:east) == east

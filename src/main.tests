@@ -3,6 +3,7 @@ import tasks
 import server/scenarios {
   Checkpoint, checkpoint, close, send_sigterm, wait, write_bytes, write_bytes_until,
 }
+import /test/support/sample_games
 
 with scenarios
 
@@ -119,9 +120,6 @@ test "clients that ask at once each get one seat" {
 
 // ## Playing
 
-const whole_game =
-  "h4 r10 l12 j4 i7 g7 m11 o11 n10 l10 k11 f8 j12 h6 n2 i7 p2 h8 g9 h12 g11 r2 i11 e9"
-
 fn last_line(text: Str) -> Str { text.lines().last() else "" }
 
 // Ann is West, and Bob is East. Returns what each was sent about the last push.
@@ -145,7 +143,7 @@ fn take_turns(bends: Str) -> (Text, Text) {
 test "both players see a whole game, and can then play again" {
   with_server(() => {
     start_game("ann", "bob")
-    (ann, bob) = take_turns(whole_game)
+    (ann, bob) = take_turns(sample_games.east_wins)
     expect ann == bob and ann.ends_with("\nGame over: East wins, 105 to 62.\n{offer}")
     expect send("ann", "push n2\n") == "Refused: you aren't in a game.\n"
     expect send("bob", "play\n") == waiting
@@ -488,7 +486,7 @@ test "however a game ends, whoever is still connected has 30 minutes from then" 
   ending = each(Ending.all)
   with_server(() => {
     start_game("ann", "bob", "play otter\n")
-    _ = take_turns(whole_game.trim_suffix("e9"))
+    _ = take_turns(sample_games.east_wins.trim_suffix("e9"))
     wait(23h + 54m, jumps: 10)
     has_stayed = end_game(ending)
     reply = write_bytes_until("ann", "", 7m, heard => heard.bytes().contains("Game over"))
@@ -745,7 +743,7 @@ data Typing { is_west: Bool, line: Line, percent: Percent }
 
 type Percent = Int where 0 <= it <= 100
 
-// A `push` is the next one of `whole_game`, which is refused if it's out of turn.
+// A `push` is the next one of `sample_games.east_wins`, which is refused if it's out of turn.
 table Line | typed: Str {
   push     | ""
   bad_push | "a7"
@@ -764,7 +762,7 @@ test "whatever is typed, each turn has its whole time and no more, and one warni
 ) {
   set_time_limit(120s)
   (request, limit) = if has_word { ("play otter\n", 24h) } else { ("play\n", 10m) }
-  bends = whole_game.words().list()
+  bends = sample_games.east_wins.words().list()
   with_server(() => {
     connect(["ann", "bob"])
     _ = send("ann", request)
@@ -1642,7 +1640,7 @@ type Intent = play | push | resign | rematch
 fn Intent.line(self, word: Str, pushes_made: Int) -> Text {
   match self {
     :play => "play {word}"
-    :push => whole_game.words().get(pushes_made) else "board"
+    :push => sample_games.east_wins.words().get(pushes_made) else "board"
     :resign | :rematch => @name
   }
 }

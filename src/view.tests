@@ -1,11 +1,7 @@
 import random
+import ./game { after }
 import ./model { Board, Outcome, Spot }
-
-fn after(bends: Str) -> Game {
-  var current = Game()
-  for bend in hex.cells(bends) { _ = current.play(current.turn(), bend) }
-  current
-}
+import /test/support/sample_games
 
 test "a push's news has all that it did" {
   before = after("l4")
@@ -86,10 +82,8 @@ test "only the player whose turn it is gets the list of bends" {
 }
 
 test "the result gives the winner's score first" {
-  won = after("h4 r10 l12 j4 i7 g7 m11 o11 n10 l10 k11 f8 j12 h6 n2 i7 p2 h8 g9 h12 g11 r2 i11 e9")
-  expect status(won, :west) == "Game over: East wins, 105 to 62."
-  drawn = after("l4 n2 l12 h4 i3 f4 k3 k11 h2 j10 j2 l10 q7 i3 j4 k5 m7 l8 j12 k3 m9 j4 i11 m11")
-  expect status(drawn, :west) == "Game over: a draw, 96 to 96."
+  expect status(after(sample_games.east_wins), :west) == "Game over: East wins, 105 to 62."
+  expect status(after(sample_games.drawn), :west) == "Game over: a draw, 96 to 96."
 }
 
 test "the board shows each kind of cell under its letter" {

@@ -6,12 +6,10 @@ import net
 import settings
 import tasks
 import unix
+import ./support/sample_games
 
 const practicing_clients = 50
 const goodbye = "The server is shutting down.\n"
-
-// A whole game, which East wins.
-const bends = "h4 r10 l12 j4 i7 g7 m11 o11 n10 l10 k11 f8 j12 h6 n2 i7 p2 h8 g9 h12 g11 r2 i11 e9"
 
 // Reads until a line with one of `words` has arrived in full, and returns all that was read.
 fn read_through(client: net.Conn, words: [Str]) -> Text {
@@ -105,7 +103,7 @@ fn play_a_person(west: net.Conn, east: net.Conn) {
   expect_within(500ms, asked_at, "starting a game")
 
   _ = ask(west, "ready", ["Your move"])
-  for made, bend in bends.words().list() {
+  for made, bend in sample_games.east_wins.words().list() {
     pushed_at = Clock.monotonic()
     (if made % 2 == 0 { west } else { east }).add("{bend}\n".bytes)
     status = if made == 23 { "Game over: East wins" } else { "(push {made + 2} of 24)" }

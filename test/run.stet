@@ -5,11 +5,9 @@ import exec
 import net
 import settings
 import unix
+import ./support/sample_games
 
 const games = 200
-
-// A whole game, which East wins.
-const bends = "h4 r10 l12 j4 i7 g7 m11 o11 n10 l10 k11 f8 j12 h6 n2 i7 p2 h8 g9 h12 g11 r2 i11 e9"
 
 // Reads until `ending` has arrived, and returns all that was read.
 fn read_through(client: net.Conn, ending: Str) -> Text {
@@ -88,7 +86,7 @@ fn start_rematches(wests: [net.Conn], easts: [net.Conn]) {
 
 // Every game makes its first push, then every game its second, and so on.
 fn play_games(wests: [net.Conn], easts: [net.Conn]) {
-  for made, bend in bends.words().list() {
+  for made, bend in sample_games.east_wins.words().list() {
     for mover in if made % 2 == 0 { wests } else { easts } { mover.add("push {bend}\n".bytes) }
 
     status = if made == 23 {
