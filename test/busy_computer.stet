@@ -1,61 +1,31 @@
 // Runs the built server while many clients keep the computer thinking, and times what people see.
-//
-// It starts in an empty folder, with the program's path in PROGRAM and a free port in PORT.
-import exec
 import net
-import settings
 import tasks
-import unix
+import ./support/built_server { ask, connect, last_listed_push, read_through }
 import ./support/sample_games
 
 const practicing_clients = 50
 const goodbye = "The server is shutting down.\n"
-
-// Reads until a line with one of `words` has arrived in full, and returns all that was read.
-fn read_through(client: net.Conn, words: [Str]) -> Text {
-  var heard = Text()
-  while not (heard.ends_with("\n") and words.any(word => heard.contains(word))) {
-    heard.add((client.next() else panic("the server hung up")).utf8_lossy())
-  }
-
-  heard
-}
-
-fn ask(client: net.Conn, line: Str, words: [Str]) -> Text {
-  client.add("{line}\n".bytes)
-  read_through(client, words)
-}
 
 fn expect_within(limit: Duration, start: MonotonicTime, what: Str) {
   if Clock.monotonic() - start > limit { panic("{what} took more than {limit}") }
 }
 
 fn main() {
-  program = Env.get("PROGRAM") else panic("PROGRAM isn't set")
-  port = settings.port("PORT") else panic("PORT isn't set")
-  command = exec.any_program(program, ["--listen", "127.0.0.1:{port}"])
-  :started(server) = exec.start(command, exec.Start { output: :pipe, error: :inherit })
-    else panic("the server didn't start")
-  if Exec.stream(server, :output)?.next() is none { panic("the server didn't start") }
-
-  practice_alone(net.connect("127.0.0.1", port))
+  server = built_server.start()
+  practice_alone(connect())
 
   _ = tasks.all(
     () => {
       _ = tasks.sleep(2s)
-      play_a_person(net.connect("127.0.0.1", port), net.connect("127.0.0.1", port))
+      play_a_person(connect(), connect())
 
-      // On Windows, :term is a kill.
       start = Clock.monotonic()
-      stopped = exec.stop(server, :term, 10s)
-      if stopped is not :exited(0) and Process.system() is not :windows {
-        panic("the server didn't stop cleanly")
-      }
-
+      built_server.stop_cleanly(server)
       expect_within(3s, start, "the shutdown")
     },
     () => tasks.each_index(practicing_clients, number => {
-      client = net.connect("127.0.0.1", port)
+      client = connect()
       if number % 2 == 0 { follow_hints(client) } else { ask_for_hints(client) }
     }),
   )
@@ -69,7 +39,7 @@ fn practice_alone(client: net.Conn) {
     heard = ask(client, line, ["Your move", "Game over"])
     expect_within(2s, start, "the computer's push")
     if heard.contains("Game over") { return }
-    line = heard.words().last() else panic("no push is listed")
+    line = last_listed_push(heard)
   }
 }
 
