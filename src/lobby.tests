@@ -1,10 +1,10 @@
 // With few clients and passwords, random steps often meet.
 type Person = ann | bob | cy | di
 
-type Action =
+type Step =
   | play
   | play_friend
-  | practice
+  | practice(Bank)
   | rematch
   | both_rematch
   | computer_pushes
@@ -16,20 +16,83 @@ type Action =
   | reconnect
   | shut_out
 
+// A lobby, each person's client in it, and the time.
+data Party { lobby: Lobby, ids: List<ClientId>, now: MonotonicTime }
+
+fn Party.new() -> Party {
+  var lobby = Lobby {}, tx = Tx.for_test()
+  ids = Person.all.map(_ => lobby.arrive(edit tx))
+  Party { lobby, ids, now: Clock.monotonic() }
+}
+
+fn Party.id(self, person: Person) -> ClientId { @ids[Int(person)] }
+
+fn Party.take_step(edit self, person: Person, step: Step) {
+  var tx = Tx.for_test()
+  id = @id(person)
+  match step {
+    :play => @attempt(id, :play(""))
+    :play_friend => @attempt(id, :play("otter"))
+    :practice(bank) => @attempt(id, :practice(:easy, bank))
+    :rematch => @attempt(id, :rematch)
+    :both_rematch => if @lobby.rematches.get(id) is some(own) {
+      for player in [id, own.opponent] { @attempt(player, :rematch) }
+      expect @lobby.seat(id) is not none
+    }
+    :computer_pushes => if @lobby.practice(id) is some(held) {
+      @lobby.push_for_computer(edit tx, id, computer.choose(held.game, held.level, 0))
+    }
+    :ready => @attempt(id, :ready)
+    :push => if @lobby.seat(id) is some(seat) {
+      @attempt(id, first_legal_push(@lobby.game(seat)))
+    } else if @lobby.practice(id) is some(held) {
+      @attempt(id, first_legal_push(held.game))
+    }
+    :play_out => while @lobby.seat(id) is some(seat) {
+      mover = @lobby.player(seat.match_id, @lobby.game(seat).turn())
+      @attempt(mover, :ready)
+      @lobby.run(edit tx, mover, first_legal_push(@lobby.game(seat)), @now)
+    }
+    :resign => @attempt(id, :in_game(:resign))
+    :stall => {
+      @now += 9m
+      @lobby.check_clock(edit tx, id, @now)
+    }
+    :reconnect | :shut_out => {
+      // A cleanup may run again, and then has nothing left to hand over.
+      for unsent in [copy @lobby.clients.at(id).outbox, ""] {
+        expect @lobby.depart(edit tx, id, is_shutdown: step is :shut_out) == unsent
+      }
+
+      @ids[Int(person)] = @lobby.arrive(edit tx)
+    }
+  }
+}
+
+// What each person has been told since they last looked.
+fn Party.take_news(edit self) -> List<Text> { @ids.map(id => @lobby.take_output(id)) }
+
 // A refused command's edits are dropped, as `shared_state.change` drops them.
-fn Lobby.attempt(edit self, id: ClientId, command: Command, now: MonotonicTime) {
-  var draft = copy self, tx = Tx.for_test()
-  draft.run(edit tx, id, command, now) catch _ { return }
-  self = draft
+fn Party.attempt(edit self, id: ClientId, command: Command) {
+  @lobby = @lobby_after(id, command) else return
+}
+
+// This is none if the command would be refused.
+fn Party.lobby_after(self, id: ClientId, command: Command) -> Lobby? {
+  var draft = copy @lobby, tx = Tx.for_test()
+  draft.run(edit tx, id, command, @now) catch _ { return none }
+  draft
 }
 
 fn Lobby.seat(self, id: ClientId) -> Seat? {
   if @clients.at(id).activity is :playing(seat) { seat } else { none }
 }
 
-fn Lobby.first_legal_push(self, seat: Seat) -> Command {
-  :in_game(:push(@matches.at(seat.match_id).game.legal_pushes()[0].bend))
-}
+fn Lobby.game(self, seat: Seat) -> read Game { @matches.at(seat.match_id).game }
+
+fn first_legal_push(game: Game) -> Command { :in_game(:push(game.legal_pushes()[0].bend)) }
+
+// ## What the lobby keeps
 
 // Every seat and place in line has its client, and every client has just the one that it should.
 fn Lobby.expect_consistent(self) {
@@ -57,60 +120,22 @@ fn Lobby.expect_consistent(self) {
 }
 
 test "nobody is left in a game alone, and nothing is kept once all have gone" (
-  steps: List<(Person, Action)>,
+  steps: List<(Person, Step)>,
 ) {
-  var lobby = Lobby {}, tx = Tx.for_test(), now = Clock.monotonic()
-  var ids = Person.all.map(_ => lobby.arrive(edit tx))
-  for id in ids[..2] { lobby.attempt(id, :play(""), now) }
+  var party = Party(), tx = Tx.for_test()
+  for person in [Person.ann, :bob] { party.take_step(person, :play) }
 
-  for (person, action) in steps {
-    id = ids[Int(person)]
-    place = copy lobby.clients.at(id).activity
-    match action {
-      :play => lobby.attempt(id, :play(""), now)
-      :play_friend => lobby.attempt(id, :play("otter"), now)
-      :practice => lobby.attempt(id, :practice(:easy, :east), now)
-      :rematch => lobby.attempt(id, :rematch, now)
-      :both_rematch => if lobby.rematches.get(id) is some(own) {
-        for player in [id, own.opponent] { lobby.attempt(player, :rematch, now) }
-        expect lobby.seat(id) is not none
-      }
-      :computer_pushes => if lobby.practice(id) is some(held) {
-        lobby.push_for_computer(edit tx, id, computer.choose(held.game, held.level, 0))
-      }
-      :ready => lobby.attempt(id, :ready, now)
-      :push => if lobby.seat(id) is some(seat) {
-        lobby.attempt(id, lobby.first_legal_push(seat), now)
-      } else if lobby.practice(id) is some(held) {
-        lobby.attempt(id, :in_game(:push(held.game.legal_pushes()[0].bend)), now)
-      }
-      :play_out => while lobby.seat(id) is some(seat) {
-        mover = lobby.player(seat.match_id, lobby.matches.at(seat.match_id).game.turn())
-        lobby.attempt(mover, :ready, now)
-        lobby.run(edit tx, mover, lobby.first_legal_push(seat), now)
-      }
-      :resign => lobby.attempt(id, :in_game(:resign), now)
-      :stall => {
-        now += 9m
-        lobby.check_clock(edit tx, id, now)
-      }
-      :reconnect | :shut_out => {
-        // A cleanup may run again.
-        for _ in 0..2 {
-          _ = lobby.depart(edit tx, id, is_shutdown: action is :shut_out)
-        }
-
-        ids[Int(person)] = lobby.arrive(edit tx)
-      }
-    }
-
-    lobby.expect_consistent()
-    if place is :waiting(_) and action is :practice | :computer_pushes | :ready | :push | :resign {
-      expect lobby.clients.at(id).activity == place
+  for (person, step) in steps {
+    place = copy party.lobby.clients.at(party.id(person)).activity
+    party.take_step(person, step)
+    party.lobby.expect_consistent()
+    if place is :waiting(_) and step is :practice(_) | :computer_pushes | :ready | :push | :resign {
+      expect party.lobby.clients.at(party.id(person)).activity == place
     }
   }
 
-  for id in ids { _ = lobby.depart(edit tx, id) }
+  edit lobby = party.lobby
+  for id in party.ids { _ = lobby.depart(edit tx, id) }
   expect lobby.clients.is_empty() and lobby.waiting.is_empty() and lobby.matches.is_empty()
   expect lobby.practices.is_empty() and lobby.rematches.is_empty()
 }
@@ -126,7 +151,7 @@ test "the computer makes a choice only on its own turn, in the game that it was 
     expect lobby.practices.at(id).game.pushes_made() == 0
   }
 
-  lobby.run(edit tx, ann, :in_game(:push(Game().legal_pushes()[0].bend)), now)
+  lobby.run(edit tx, ann, first_legal_push(Game()), now)
   lobby.push_for_computer(edit tx, ann, opening)
   expect lobby.practices.at(ann).game.pushes_made() == 1
 
@@ -140,61 +165,38 @@ test "the computer makes a choice only on its own turn, in the game that it was 
 
 // ## What players are told
 
-// Each of these is one cause of news.
-type Step = play | play_friend | practice | rematch | ready | push | resign | reconnect
+// Each of these is one cause of news, which a player brings about.
+type SingleStep = Step
+  where it is not (:both_rematch | :computer_pushes | :play_out | :stall | :shut_out)
 
 // Ann has just finished a game against Bob, and Cy against Di.
-fn lobby_after_games() -> (Lobby, List<ClientId>) {
-  var lobby = Lobby {}, tx = Tx.for_test(), now = Clock.monotonic()
-  ids = Person.all.map(_ => lobby.arrive(edit tx))
-  for id in ids { lobby.run(edit tx, id, :play(""), now) }
-  for id in [ids[0], ids[2]] { lobby.run(edit tx, id, :in_game(:resign), now) }
-  for id in ids { _ = lobby.take_output(id) }
-  (lobby, ids)
-}
-
-// Returns what each person is told.
-fn Lobby.take_step(edit self, edit ids: List<ClientId>, person: Person, step: Step) -> List<Text> {
-  var tx = Tx.for_test(), now = Clock.monotonic()
-  id = ids[Int(person)]
-  match step {
-    :play => @attempt(id, :play(""), now)
-    :play_friend => @attempt(id, :play("otter"), now)
-    :practice => @attempt(id, :practice(:easy, :west), now)
-    :rematch => @attempt(id, :rematch, now)
-    :ready => @attempt(id, :ready, now)
-    :push => if @seat(id) is some(seat) { @attempt(id, @first_legal_push(seat), now) }
-    :resign => @attempt(id, :in_game(:resign), now)
-    :reconnect => {
-      expect @depart(edit tx, id) == ""
-      ids[Int(person)] = @arrive(edit tx)
-    }
-  }
-
-  ids.map(each_id => @take_output(each_id))
+fn party_after_games() -> Party {
+  var party = Party()
+  for person in Person.all { party.take_step(person, :play) }
+  for person in [Person.ann, :cy] { party.take_step(person, :resign) }
+  expect party.take_news().all(text => text.contains("Game over"))
+  party
 }
 
 // Whether one more `rematch`, from either player, would begin the game.
-fn Lobby.is_request_standing(self, id: ClientId) -> Bool {
-  own = @rematches.get(id) else return false
+fn Party.is_request_standing(self, id: ClientId) -> Bool {
+  own = @lobby.rematches.get(id) else return false
   [id, own.opponent].any(accepter => {
-    var draft = copy self
-    draft.attempt(accepter, :rematch, Clock.monotonic())
-    draft.seat(id) is not none
+    @lobby_after(accepter, :rematch) is some(lobby) and lobby.seat(id) is not none
   })
 }
 
 test "players believe that a request stands just when it does, and hear first that it's off" (
-  steps: List<(Person, Step)>,
+  steps: List<(Person, SingleStep)>,
 ) {
   off = "The request for a rematch is off.\n"
-  (start, first_ids) = lobby_after_games()
-  var lobby = start, ids = first_ids, believes = [false; 4], has_asked = [false; 4]
-  opening: List<(Person, Step)> = [(:ann, :rematch), (:di, :rematch)]
+  var party = party_after_games(), believes = [false; 4], has_asked = [false; 4]
+  opening: List<(Person, SingleStep)> = [(:ann, :rematch), (:di, :rematch)]
   for (person, step) in opening + steps {
     actor = Int(person)
     is_withdrawing = has_asked[actor] and step is :play | :play_friend
-    heard = lobby.take_step(edit ids, person, step)
+    party.take_step(person, step)
+    heard = party.take_news()
     if is_withdrawing { expect heard[actor].starts_with(off) }
     if step is :reconnect { (believes[actor], has_asked[actor]) = (false, false) }
 
@@ -210,15 +212,15 @@ test "players believe that a request stands just when it does, and hear first th
 
       if text.contains("Rematch asked for.") { (believes[at], has_asked[at]) = (true, true) }
       if text.contains("wants a rematch") { believes[at] = true }
-      expect believes[at] == lobby.is_request_standing(ids[at])
+      expect believes[at] == party.is_request_standing(party.ids[at])
     }
   }
 }
 
 test "asking and withdrawing without end can't fill the outbox of a player who isn't reading" {
   set_time_limit(120s)
-  (start, ids) = lobby_after_games()
-  var lobby = start, tx = Tx.for_test(), now = Clock.monotonic()
+  Party { lobby: start, ids, now } = party_after_games()
+  var lobby = start, tx = Tx.for_test()
   rounds = each(600, 2000)
   for _ in 0..rounds {
     lobby.run(edit tx, ids[0], :rematch, now)
@@ -237,13 +239,17 @@ test "asking and withdrawing without end can't fill the outbox of a player who i
 }
 
 test "a player who's told that their practice has ended can't push or resign until they're ready" (
-  steps: List<(Person, Step)>,
+  steps: List<(Person, SingleStep)>,
 ) {
-  (start, first_ids) = lobby_after_games()
-  var lobby = start, ids = first_ids, must_get_ready = [false; 4]
-  opening: List<(Person, Step)> = [(:ann, :practice), (:bob, :practice), (:cy, :practice)]
+  var party = party_after_games(), must_get_ready = [false; 4]
+  opening: List<(Person, SingleStep)> = [
+    (:ann, :practice(:west)),
+    (:bob, :practice(:west)),
+    (:cy, :practice(:west)),
+  ]
   for (person, step) in opening + steps {
-    heard = lobby.take_step(edit ids, person, step)
+    party.take_step(person, step)
+    heard = party.take_news()
     if step is :ready { must_get_ready[Int(person)] = false }
 
     for at, text in heard {
@@ -252,17 +258,12 @@ test "a player who's told that their practice has ended can't push or resign unt
         expect text.ends_with("Type ready to start playing.\n") == must_get_ready[at]
       }
 
-      seat = lobby.seat(ids[at]) else continue
-      is_their_turn = lobby.seat_to_move(ids[at]) is not none
-      expect lobby.would_accept(ids[at], :in_game(:resign)) == not must_get_ready[at]
-      expect lobby.would_accept(ids[at], lobby.first_legal_push(seat))
-        == (is_their_turn and not must_get_ready[at])
+      id = party.ids[at]
+      seat = party.lobby.seat(id) else continue
+      can_resign = party.lobby_after(id, :in_game(:resign)) is not none
+      can_push = party.lobby_after(id, first_legal_push(party.lobby.game(seat))) is not none
+      expect can_resign == not must_get_ready[at]
+      expect can_push == (party.lobby.seat_to_move(id) is not none and not must_get_ready[at])
     }
   }
-}
-
-fn Lobby.would_accept(self, id: ClientId, command: Command) -> Bool {
-  var draft = copy self, tx = Tx.for_test()
-  draft.run(edit tx, id, command, Clock.monotonic()) catch _ { return false }
-  true
 }
