@@ -16,10 +16,15 @@ fn with_server(scenario: fn()) {
   scenarios.run(main, settings: ["--listen", "127.0.0.1:8090"], scenario)
 }
 
-// Sends text on the named connection, which stays open, and returns what arrives within a second.
-fn send(client: Str, text: Str) -> Text { write_bytes(client, text, 1s).bytes().utf8_lossy() }
+// A timeout that's short enough for a test of timing.
+const briefly = 10ms
 
-fn receive(client: Str) -> Text { send(client, "") }
+// Sends on the named connection, which stays open, and returns what arrives within the timeout.
+fn send(client: Str, bytes: [u8], timeout: Duration = 1s) -> Text {
+  write_bytes(client, bytes, timeout).bytes().utf8_lossy()
+}
+
+fn receive(client: Str, timeout: Duration = 1s) -> Text { send(client, "", timeout) }
 
 fn receive_rest(client: Str) -> Text {
   write_bytes_until(client, "", 5s, reply => reply.is_closed()).bytes().utf8_lossy()
@@ -458,7 +463,8 @@ test "a player who waited two hours for the result then has 30 minutes" {
   })
 }
 
-type Ending = last_push | resignation | out_of_time | quit | hang_up | long_line | half_line | deaf
+// A line that's unfinished when the time runs out has no part in ending the game.
+type Ending = last_push | resignation | out_of_time(unfinished_line: Text) | quit | hang_up | deaf
 
 // Bob, who is to make the last push, ends the game or lets his time run out. Returns whether he's
 // still connected.
@@ -466,11 +472,10 @@ fn end_game(ending: Ending) -> Bool {
   match ending {
     :last_push => _ = write_bytes("bob", "e9\n", 0s)
     :resignation => _ = write_bytes("bob", "resign\n", 0s)
-    :out_of_time => {}
+    :out_of_time("") => {}
+    :out_of_time(line) => _ = write_bytes("bob", line, 0s)
     :quit => _ = write_bytes("bob", "quit\n", 0s)
     :hang_up => close("bob")
-    :long_line => _ = write_bytes("bob", "x".repeat(300), 0s)
-    :half_line => _ = write_bytes("bob", "pu", 0s)
     :deaf => _ = write_bytes("bob", "rules\n".repeat(200), 0s)
   }
 
@@ -483,7 +488,16 @@ fn ends_with_result(heard: Str, followed_by: Str) -> Bool {
 
 test "however a game ends, whoever is still connected has 30 minutes from then" {
   set_time_limit(120s)
-  ending = each(Ending.all)
+  ending = each<Ending>(
+    :last_push,
+    :resignation,
+    :out_of_time(""),
+    :out_of_time("pu"),
+    :out_of_time("x".repeat(300)),
+    :quit,
+    :hang_up,
+    :deaf,
+  )
   with_server(() => {
     start_game("ann", "bob", "play otter\n")
     _ = take_turns(sample_games.east_wins.trim_suffix("e9"))
@@ -497,9 +511,9 @@ test "however a game ends, whoever is still connected has 30 minutes from then" 
 
     players = ["ann", "bob"].first_items(if has_stayed { 2 } else { 1 })
     wait_until(end, 30m - 1s)
-    for player in players { expect send_briefly(player, "") == "" }
+    for player in players { expect receive(player, briefly) == "" }
     wait_until(end, 30m)
-    for player in players { expect send_briefly(player, "") == dropped }
+    for player in players { expect receive(player, briefly) == dropped }
   })
 }
 
@@ -510,12 +524,12 @@ test "after a game, a finished line starts the 30 minutes again, and one that's 
     _ = (send("ann", "resign\n"), receive("bob"))
     wait_until(start, 29m)
     (line, reply) = each(("\n", ""), ("x".repeat(300) + "\n", too_long))
-    expect send_briefly("ann", line) == reply and send_briefly("bob", "pl") == ""
+    expect send("ann", line, briefly) == reply and send("bob", "pl", briefly) == ""
     expect_news_at(start, 30m, ann: "", bob: dropped)
     wait_until(start, 59m - 300ms)
-    expect send_briefly("ann", "") == ""
+    expect receive("ann", briefly) == ""
     wait_until(start, 59m + 10ms)
-    expect send_briefly("ann", "") == dropped
+    expect receive("ann", briefly) == dropped
   })
 }
 
@@ -647,13 +661,8 @@ const warning = "One minute left for your push.\n"
 const west_is_late = "Game over: West has run out of time, so East wins.\n{offer}"
 const east_is_late = "Game over: East has run out of time, so West wins.\n{offer}"
 
-// Like `send`, but quick enough for a test of timing.
-fn send_briefly(client: Str, text: Str) -> Text {
-  write_bytes(client, text, 10ms).bytes().utf8_lossy()
-}
-
 // What Ann and Bob have been sent.
-fn news() -> (Text, Text) { (send_briefly("ann", ""), send_briefly("bob", "")) }
+fn news() -> (Text, Text) { (receive("ann", briefly), receive("bob", briefly)) }
 
 fn wait_until(start: Checkpoint, elapsed: Duration) {
   wait(elapsed - Duration.from_ms(checkpoint().at - start.at), jumps: 4)
@@ -767,7 +776,7 @@ test "whatever is typed, each turn has its whole time and no more, and one warni
     connect(["ann", "bob"])
     _ = send("ann", request)
     var start = checkpoint(), pushes = 0, seconds = 0, heard = [Text(), Text()]
-    _ = send_briefly("bob", request)
+    _ = send("bob", request, briefly)
 
     for typing in typings.first_items(bends.size - 1) {
       // Lines come a whole number of seconds into the turn, and then a half, so there are no ties.
@@ -778,8 +787,8 @@ test "whatever is typed, each turn has its whole time and no more, and one warni
       (typist, mover) = (if typing.is_west { 0 } else { 1 }, pushes % 2)
       line = if typing.line is :push { bends[pushes] } else { typing.line.typed }
       typed_at = checkpoint()
-      heard[typist].add(send_briefly(["ann", "bob"][typist], "{line}\n"))
-      heard[1 - typist].add(send_briefly(["ann", "bob"][1 - typist], ""))
+      heard[typist].add(send(["ann", "bob"][typist], "{line}\n", briefly))
+      heard[1 - typist].add(receive(["ann", "bob"][1 - typist], briefly))
 
       expect not heard.any(text => text.contains("Game over"))
       expect heard[mover].count(warning) == Int(seconds * 1s >= limit - 1m)
@@ -791,7 +800,7 @@ test "whatever is typed, each turn has its whole time and no more, and one warni
     }
 
     wait_until(start, limit - 100ms)
-    expect send_briefly(["bob", "ann"][pushes % 2], "") == ""
+    expect receive(["bob", "ann"][pushes % 2], briefly) == ""
     wait_until(start, limit + 10ms)
     (ann, bob) = news()
     for player, text in [heard[0] + ann, heard[1] + bob] {
@@ -810,7 +819,7 @@ test "a player can't hold up the clock by not reading, or by not finishing a lin
     wait_until(start, 9m + 30s)
     _ = write_bytes("ann", each(flood, "l"), 0s)
     wait_until(start, 10m + 1s)
-    expect send_briefly("bob", "") == west_is_late
+    expect receive("bob", briefly) == west_is_late
 
     ann = send("ann", "4\n")
     expect ann.count(west_is_late) == 1 and not ann.contains(" pushes ")
@@ -974,9 +983,9 @@ test "practice has no time limit, but a silent client is dropped after 30 minute
     start = checkpoint()
     _ = send("ann", each("practice\n", "practice east\n"))
     wait_until(start, 30m - 1s)
-    expect send_briefly("ann", "") == ""
+    expect receive("ann", briefly) == ""
     wait_until(start, 30m + 1s)
-    expect send_briefly("ann", "") == dropped
+    expect receive("ann", briefly) == dropped
   })
 }
 
@@ -1484,9 +1493,9 @@ test "asking for a rematch starts the 30 silent minutes again, and being asked d
     ask_for_rematch("ann", "bob")
     expect_news_at(start, 30m, ann: request_off, bob: dropped)
     wait_until(start, 50m - 1s)
-    expect send_briefly("ann", "") == ""
+    expect receive("ann", briefly) == ""
     wait_until(start, 50m)
-    expect send_briefly("ann", "") == dropped
+    expect receive("ann", briefly) == dropped
   })
 }
 
@@ -1524,7 +1533,7 @@ test "a line that's begun can be finished in the 30 minutes, if a request comes 
   with_server(() => {
     finish_game()
     start = checkpoint()
-    expect send_briefly("bob", "\nrem") == ""
+    expect send("bob", "\nrem", briefly) == ""
     wait_until(start, 29m)
     ask_for_rematch("ann", "bob")
     if each(true, false) {
@@ -1564,8 +1573,8 @@ test "a player can leave a line unfinished for hours, and hears the news meanwhi
     start_game("ann", "bob", "play otter\n")
     expect send("bob", begun) == ""
     wait(2h, jumps: 10)
-    expect send_briefly("ann", "l4\n").starts_with("West pushes l4.\n")
-    expect send_briefly("bob", "").starts_with("West pushes l4.\n")
+    expect send("ann", "l4\n", briefly).starts_with("West pushes l4.\n")
+    expect receive("bob", briefly).starts_with("West pushes l4.\n")
     if begun != " " {
       expect send("bob", "m5\n") == too_long and receive("ann") == ""
     }
@@ -1590,7 +1599,7 @@ test "a player whose line is unfinished is warned, and loses on time" {
 fn type_slowly(start: Checkpoint, end: Duration) {
   for minute in 1..end.seconds() / 60 {
     wait_until(start, minute * 1m)
-    expect send_briefly("ann", "x") == ""
+    expect send("ann", "x", briefly) == ""
   }
 }
 
@@ -1659,28 +1668,28 @@ test "a line's length and its pauses change nothing, except that a long one is r
       match slip {
         :spaces(padding) => {
           begun += padding.size
-          ann = send_briefly("ann", " ".repeat(padding.size))
+          ann = send("ann", " ".repeat(padding.size), briefly)
         }
         :pause(pause) => wait(pause.length, jumps: 4)
         :first_enters(intent) => {
           line = intent.line("otter", pushes_made)
-          ann = send_briefly("ann", "{line}\n")
+          ann = send("ann", "{line}\n", briefly)
           cy = if begun + line.size > 256 {
-            too_long + send_briefly("cy", "\n")
+            too_long + send("cy", "\n", briefly)
           } else {
-            send_briefly("cy", "{intent.line("heron", pushes_made)}\n")
+            send("cy", "{intent.line("heron", pushes_made)}\n", briefly)
           }
 
           begun = 0
         }
         :second_enters(intent) => {
-          bob = send_briefly("bob", "{intent.line("otter", pushes_made)}\n")
-          di = send_briefly("di", "{intent.line("heron", pushes_made)}\n")
+          bob = send("bob", "{intent.line("otter", pushes_made)}\n", briefly)
+          di = send("di", "{intent.line("heron", pushes_made)}\n", briefly)
         }
       }
 
-      heard = [ann + send_briefly("ann", ""), bob + send_briefly("bob", "")]
-      expect heard == [cy + send_briefly("cy", ""), di + send_briefly("di", "")]
+      heard = [ann + receive("ann", briefly), bob + receive("bob", briefly)]
+      expect heard == [cy + receive("cy", briefly), di + receive("di", briefly)]
       if heard.any(text => text.contains(dropped)) { break }
       pushes_made += pushes_in(heard[1]).size
       if heard[1].contains("The game begins.") { pushes_made = 0 }
@@ -1692,25 +1701,21 @@ test "a line's length and its pauses change nothing, except that a long one is r
 
 const negotiation: [u8] = [0xff, 0xfb, 0x1f, 0xff, 0xfd, 0x03]
 
-fn send_raw(client: Str, bytes: [u8]) -> Text {
-  write_bytes(client, bytes, 1s).bytes().utf8_lossy()
-}
-
 test "a telnet client that negotiates as it connects can play" {
   with_server(() => {
     connect(["ann"])
-    expect send_raw("ann", concat([negotiation, "play\r\n"])) == waiting
+    expect send("ann", concat([negotiation, "play\r\n"])) == waiting
   })
 }
 
 test "telnet's commands get no reply, and backspaces mend a word" {
   with_server(() => {
     connect(["ann", "bob"])
-    expect send_raw("ann", concat([negotiation, "\n"])) == ""
+    expect send("ann", concat([negotiation, "\n"])) == ""
     expect send("ann", "play ottx\u{8}er\n") == waiting
-    heard = send_raw("bob", concat([[0xff, 0xfb, 0x1f, 0x7f], "play ottü\u{7f}er\n"]))
+    heard = send("bob", concat([[0xff, 0xfb, 0x1f, 0x7f], "play ottü\u{7f}er\n"]))
     expect heard.starts_with(east_begins) and receive("ann").starts_with(west_begins)
-    heard_push = send_raw("ann", concat([[0xff, 0xf4, 0xff, 0xfd, 0x06], "l4\n"]))
+    heard_push = send("ann", concat([[0xff, 0xf4, 0xff, 0xfd, 0x06], "l4\n"]))
     expect heard_push.starts_with("West pushes l4.\n")
     expect last_line(heard_push) == "East to move (push 2 of 24)."
   })
@@ -1786,7 +1791,7 @@ test "a word is what its typist sees, wherever telnet's commands come and howeve
     var heard = Text()
     for piece in sent.chunks(piece_size) {
       expect heard == ""
-      reply = write_bytes("ann", piece, 10ms)
+      reply = write_bytes("ann", piece, briefly)
       heard = reply.bytes().utf8_lossy()
       if reply.is_closed() { break }
     }
