@@ -3,42 +3,23 @@ import tasks
 import server/scenarios {
   Checkpoint, checkpoint, close, send_sigterm, wait, write_bytes, write_bytes_until,
 }
+import ./scenes/clients {
+  ask_for_rematch, briefly, connect, expect_news_at, finish_game, news, receive, receive_rest, send,
+  start_clock, start_game, take_turns, wait_until,
+}
+import ./scenes/replies {
+  already_playing, asked, connect_again, dropped, east_begins, east_is_late, goodbye, last_line,
+  no_hints, no_rematch, no_such_cell, not_a_command, not_playing, not_ready,
+  nothing_to_be_ready_for, offer, only_waiting, practice_ends, pushes_in, request_off, shared_news,
+  shutting_down, too_long, too_long_for_newcomer, type_ready, waiting, wants_rematch, warning,
+  west_begins, west_has_left, west_is_late, west_resigns,
+}
 import /test/support/sample_games
 
 with scenarios
 
-const waiting = "Waiting for an opponent.\nType practice to play the computer while you wait.\n"
-const only_waiting = "Waiting for an opponent.\n"
-const offer = "Type rematch to play again, with the banks swapped.\n"
-const dropped = "You've been silent for too long. Goodbye.\n"
-
-fn with_server(scenario: fn()) {
+pub fn with_server(scenario: fn()) {
   scenarios.run(main, settings: ["--listen", "127.0.0.1:8090"], scenario)
-}
-
-// A timeout that's short enough for a test of timing.
-const briefly = 10ms
-
-// Sends on the named connection, which stays open, and returns what arrives within the timeout.
-fn send(client: Str, bytes: [u8], timeout: Duration = 1s) -> Text {
-  write_bytes(client, bytes, timeout).bytes().utf8_lossy()
-}
-
-fn receive(client: Str, timeout: Duration = 1s) -> Text { send(client, "", timeout) }
-
-fn receive_rest(client: Str) -> Text {
-  write_bytes_until(client, "", 5s, reply => reply.is_closed()).bytes().utf8_lossy()
-}
-
-fn connect(clients: [Str]) {
-  for client in clients { expect receive(client).starts_with("Welcome to Oxbow.") }
-}
-
-fn start_game(west: Str, east: Str, request: Str = "play\n") {
-  connect([west, east])
-  expect send(west, request) == waiting
-  expect send(east, request).starts_with("The game begins. You are East.\n")
-  expect receive(west).starts_with("The game begins. You are West.\n")
 }
 
 test "a newcomer can read the rules, and everything in the help is a command" {
@@ -59,7 +40,7 @@ test "the first two clients to ask play each other, and a third waits" {
     start_game("ann", "bob")
     connect(["cy"])
     expect send("cy", "play\n") == waiting
-    expect send("ann", "play\n") == "Refused: you're already in a game.\n"
+    expect send("ann", "play\n") == already_playing
   })
 }
 
@@ -68,8 +49,8 @@ test "a password pairs only those who give it, and nobody plays themselves" {
     connect(["ann", "bob", "cy"])
     expect send("ann", "play\nplay otter\nplay otter\n") == waiting.repeat(3)
     expect send("bob", "play\n") == waiting
-    expect send("cy", "play Otter\n").contains("You are East.")
-    expect receive("ann").contains("You are West.")
+    expect send("cy", "play Otter\n").contains(east_begins)
+    expect receive("ann").contains(west_begins)
     expect receive("bob") == ""
   })
 }
@@ -86,7 +67,7 @@ test "case, extra spaces and blank lines don't matter in any alphabet" {
   with_server(() => {
     connect(["ann", "bob"])
     expect send("ann", "play {word}\n") == waiting
-    expect send("bob", "{line}\n").starts_with("The game begins. You are East.")
+    expect send("bob", "{line}\n").starts_with(east_begins)
   })
 }
 
@@ -96,9 +77,9 @@ test "a waiting client keeps its place while others come, push and go" {
     expect send("cy", "play otter\n") == waiting
     start_game("ann", "bob")
     _ = take_turns("s9")
-    expect send("ann", "quit\n") == "Goodbye.\n"
-    expect send("bob", "play otter\n").contains("You are East.")
-    expect receive("cy").starts_with("The game begins. You are West.")
+    expect send("ann", "quit\n") == goodbye
+    expect send("bob", "play otter\n").contains(east_begins)
+    expect receive("cy").starts_with(west_begins)
   })
 }
 
@@ -107,8 +88,8 @@ test "a waiting client keeps its place while it reads, or is refused" {
   with_server(() => {
     connect(["ann", "bob"])
     expect send("ann", "play\n{lines}").starts_with(waiting)
-    expect send("bob", "play\n").starts_with("The game begins. You are East.\n")
-    expect receive("ann").starts_with("The game begins. You are West.\n")
+    expect send("bob", "play\n").starts_with(east_begins)
+    expect receive("ann").starts_with(west_begins)
   })
 }
 
@@ -125,34 +106,14 @@ test "clients that ask at once each get one seat" {
 
 // ## Playing
 
-fn last_line(text: Str) -> Str { text.lines().last() else "" }
-
-// Ann is West, and Bob is East. Returns what each was sent about the last push.
-fn take_turns(bends: Str) -> (Text, Text) {
-  var heard = (Text(), Text())
-  for count, bend in bends.words().list() {
-    if count % 2 == 0 {
-      heard.0 = send("ann", "push {bend}\n")
-      heard.1 = receive("bob")
-    } else {
-      heard.1 = send("bob", "{bend}\n")
-      heard.0 = receive("ann")
-    }
-
-    expect heard.0.contains(" pushes {bend}.\n") and heard.1.contains(" pushes {bend}.\n")
-  }
-
-  heard
-}
-
 test "both players see a whole game, and can then play again" {
   with_server(() => {
     start_game("ann", "bob")
     (ann, bob) = take_turns(sample_games.east_wins)
     expect ann == bob and ann.ends_with("\nGame over: East wins, 105 to 62.\n{offer}")
-    expect send("ann", "push n2\n") == "Refused: you aren't in a game.\n"
+    expect send("ann", "push n2\n") == not_playing
     expect send("bob", "play\n") == waiting
-    expect send("ann", "play\n").contains("You are East.")
+    expect send("ann", "play\n").contains(east_begins)
   })
 }
 
@@ -236,7 +197,7 @@ test "a push reaches only the game that its player is in" {
     connect(["eve"])
     before = send("cy", "board\n")
     _ = take_turns("s9")
-    expect send("eve", "g5\nresign\nboard\n") == "Refused: you aren't in a game.\n".repeat(3)
+    expect send("eve", "g5\nresign\nboard\n") == not_playing.repeat(3)
     expect send("cy", "board\n") == before and receive("di") == ""
   })
 }
@@ -284,8 +245,8 @@ test "a client that left while waiting isn't paired" {
 test "however a player leaves, the other is told and can play again" {
   with_server(() => {
     start_game("ann", "bob")
-    if each(true, false) { close("ann") } else { expect send("ann", "quit\n") == "Goodbye.\n" }
-    expect receive("bob") == "Game over: West has left, so East wins.\n"
+    if each(true, false) { close("ann") } else { expect send("ann", "quit\n") == goodbye }
+    expect receive("bob") == west_has_left
     expect send("bob", "play\n") == waiting
   })
 }
@@ -297,7 +258,7 @@ test "a player who stops reading for a minute forfeits, and doesn't hold up the 
     wait(50s)
     expect last_line(send("bob", "board\n")) == "West to move (push 1 of 24)."
     wait(20s)
-    expect receive("bob") == "Game over: West has left, so East wins.\n"
+    expect receive("bob") == west_has_left
   })
 }
 
@@ -306,17 +267,13 @@ test "a stranger's bad line closes the connection, and a player's doesn't" {
     start_game("ann", "bob")
     connect(["stranger"])
     reply = write_bytes("stranger", "HELO mail\nplay\n", 1s)
-    expect reply.bytes().starts_with("Refused: that isn't a command")
+    expect reply.bytes().starts_with(not_a_command)
     expect reply.is_closed()
 
-    expect send("ann", "\r\npaly\r\n").starts_with("Refused: that isn't a command")
-    expect send("ann", "play\r\n") == "Refused: you're already in a game.\n"
+    expect send("ann", "\r\npaly\r\n").starts_with(not_a_command)
+    expect send("ann", "play\r\n") == already_playing
   })
 }
-
-const not_a_command = "Refused: that isn't a command (help lists them).\n"
-const no_such_cell = "Refused: there's no such cell.\n"
-const connect_again = "Goodbye. Connect again, and begin with play, rules or help.\n"
 
 test "a newcomer who begins with a typo is told to connect again" {
   (line, refusal) = each(("paly\n", not_a_command), ("push z9\n", no_such_cell))
@@ -454,7 +411,7 @@ test "a player who waited two hours for the result then has 30 minutes" {
   with_server(() => {
     start_game("ann", "bob", "play otter\n")
     wait(2h, jumps: 10)
-    result = "Game over: West resigns, so East wins.\n{offer}"
+    result = west_resigns + offer
     end = checkpoint()
     expect send("ann", "resign\n") == result and receive("bob") == result
     wait_until(end, 29m)
@@ -551,7 +508,7 @@ test "a shutdown tells the players, and doesn't wait for them" {
     send_sigterm()
     expect since.exit_codes() == [0]
     expect checkpoint().at - since.at < 1000
-    for player in ["ann", "bob"] { expect receive(player) == "The server is shutting down.\n" }
+    for player in ["ann", "bob"] { expect receive(player) == shutting_down }
   })
 }
 
@@ -562,7 +519,7 @@ test "a shutdown tells a client that isn't playing, whatever it last did" {
     since = checkpoint()
     send_sigterm()
     expect since.exit_codes() == [0] and checkpoint().at - since.at < 1000
-    expect receive("ann") == "The server is shutting down.\n"
+    expect receive("ann") == shutting_down
   })
 }
 
@@ -575,7 +532,7 @@ test "a client that doesn't read or doesn't finish its line holds up a shutdown 
     send_sigterm()
     expect since.exit_codes() == [0]
     expect checkpoint().at - since.at < 4000
-    expect receive("bob") == "The server is shutting down.\n"
+    expect receive("bob") == shutting_down
   })
 }
 
@@ -609,7 +566,7 @@ test "a shutdown gives nobody a win, even if one player's commands run out befor
 
     for text in heard {
       expect not text.contains("Game over")
-      expect text.ends_with("The server is shutting down.\n")
+      expect text.ends_with(shutting_down)
     }
   })
 }
@@ -625,16 +582,6 @@ test "a resignation that comes with a shutdown is announced to both players or t
 }
 
 // ## News for a client that's leaving
-
-// The lines that both players get. Only the one who stays is told that the other has left.
-fn shared_news(heard: Str) -> List<Text> {
-  news = heard.lines().filter(line => {
-    ["The game begins", " pushes ", "Game over"].any(words => line.contains(words))
-      and not line.contains("has left")
-  })
-
-  news.map(line => copy line.cut('.').0)
-}
 
 test "both players hear all that happened in a game, however and whenever a connection ends" {
   set_time_limit(120s)
@@ -657,35 +604,6 @@ test "both players hear all that happened in a game, however and whenever a conn
 
 // ## The time for a push
 
-const warning = "One minute left for your push.\n"
-const west_is_late = "Game over: West has run out of time, so East wins.\n{offer}"
-const east_is_late = "Game over: East has run out of time, so West wins.\n{offer}"
-
-// What Ann and Bob have been sent.
-fn news() -> (Text, Text) { (receive("ann", briefly), receive("bob", briefly)) }
-
-fn wait_until(start: Checkpoint, elapsed: Duration) {
-  wait(elapsed - Duration.from_ms(checkpoint().at - start.at), jumps: 4)
-}
-
-// Ann and Bob are sent nothing until that time, and then just that.
-fn expect_news_at(start: Checkpoint, elapsed: Duration, ann: Str, bob: Str) {
-  wait_until(start, elapsed - 300ms)
-  expect news() == ("", "")
-  wait_until(start, elapsed + 10ms)
-  expect news() == (ann, bob)
-}
-
-// Ann becomes West and Bob East, and both are told `limit`. Returns when their game began.
-fn start_clock(request: Str, limit: Str) -> Checkpoint {
-  expect send("ann", "{request}\n") == waiting
-  start = checkpoint()
-  told = "You have {limit} for each push.\n"
-  expect send("bob", "{request}\n").starts_with("The game begins. You are East.\n{told}")
-  expect receive("ann").starts_with("The game begins. You are West.\n{told}")
-  start
-}
-
 fn look_without_pushing(client: Str) {
   heard = send(client, "board\nmoves\ntry l4\na7\n")
   expect heard.ends_with("That was only a preview.\nRefused: the river doesn't run there.\n")
@@ -701,7 +619,7 @@ test "a player who only looks at the board loses after 10 minutes, and both can 
     wait_until(start, 9m + 30s)
     look_without_pushing("ann")
     expect_news_at(start, 10m, ann: west_is_late, bob: west_is_late)
-    expect send("ann", "l4\n") == "Refused: you aren't in a game.\n"
+    expect send("ann", "l4\n") == not_playing
 
     restart = start_clock("play", "10 minutes")
     expect_news_at(restart, 9m, ann: warning, bob: "")
@@ -835,7 +753,7 @@ test "a push that waits behind unread output doesn't count after the limit, even
     _ = write_bytes("ann", flood + "l4\n", 0s)
     _ = write_bytes("bob", flood, 0s)
     wait_until(start, 10m + 5s)
-    expect receive("ann").ends_with("Refused: you aren't in a game.\n")
+    expect receive("ann").ends_with(not_playing)
     expect receive("bob").count(west_is_late) == 1
   })
 }
@@ -862,11 +780,6 @@ test "whatever comes just as the time runs out, both hear the same, and at most 
 }
 
 // ## Practice
-
-const already_playing = "Refused: you're already in a game.\n"
-const not_playing = "Refused: you aren't in a game.\n"
-
-fn pushes_in(heard: Str) -> List<Str> { heard.lines().filter(line => line.contains(" pushes ")) }
 
 // Makes the first push that's listed until the game is over, and returns all that was heard.
 fn play_out(client: Str, take heard: Text) -> Text {
@@ -1005,7 +918,7 @@ test "a shutdown doesn't wait for the computer, and gives practice no result" {
       },
     )
 
-    expect since.exit_codes() == [0] and heard.ends_with("The server is shutting down.\n")
+    expect since.exit_codes() == [0] and heard.ends_with(shutting_down)
     expect heard.count("West goes first.") == 200
     expect pushes_in(heard).has("West pushes l4.") == (last == "l4")
     expect not ["East pushes", "Hint", "Game over"].any(words => heard.contains(words))
@@ -1013,10 +926,6 @@ test "a shutdown doesn't wait for the computer, and gives practice no result" {
 }
 
 // ## Practice while waiting
-
-const practice_ends = "You have an opponent, so your practice ends here.\n"
-const west_begins = "The game begins. You are West.\n"
-const east_begins = "The game begins. You are East.\n"
 
 test "a waiting client can practice for hours, and keeps its place" {
   with_server(() => {
@@ -1047,7 +956,7 @@ test "a waiting client keeps its place however its practice games end" {
     connect(["ann", "bob"])
     _ = send("ann", request)
     for bank in ["west", "east"] { _ = play_out("ann", send("ann", "practice easy {bank}\n")) }
-    expect send("ann", "practice\nresign\n").ends_with("Game over: West resigns, so East wins.\n")
+    expect send("ann", "practice\nresign\n").ends_with(west_resigns)
 
     expect send("bob", request).starts_with(east_begins)
     heard = receive("ann")
@@ -1060,7 +969,7 @@ test "a client that leaves its practice gives up its place too" {
   with_server(() => {
     connect(["ann", "bob"])
     _ = send("ann", "play\npractice\n")
-    if each(true, false) { close("ann") } else { expect send("ann", "quit\n") == "Goodbye.\n" }
+    if each(true, false) { close("ann") } else { expect send("ann", "quit\n") == goodbye }
     wait(1s)
     expect send("bob", "play\n") == waiting
   })
@@ -1103,10 +1012,6 @@ test "the computer never pushes after the practice has been interrupted" {
 
 // ## Being interrupted
 
-const type_ready = "Type ready to start playing.\n"
-const not_ready = "Refused: your game against a person has begun (type ready).\n"
-const nothing_to_be_ready_for = "Refused: there's nothing to be ready for.\n"
-
 // Bob interrupts Ann's practice. Returns when their game began, and what each heard of it.
 fn interrupt_practice() -> (Checkpoint, Text, Text) {
   connect(["ann", "bob"])
@@ -1141,7 +1046,7 @@ test "a player who was interrupted can look, but can't push or resign until read
     expect send("ann", "ready\n") == opening and receive("bob") == ""
     expect send("ann", "ready\n") == nothing_to_be_ready_for
     expect last_line(take_turns("n2").0) == "East to move (push 2 of 24)."
-    expect send("ann", "resign\n") == "Game over: West resigns, so East wins.\n{offer}"
+    expect send("ann", "resign\n") == west_resigns + offer
   })
 }
 
@@ -1198,8 +1103,6 @@ test "a push that was half typed when the game began is refused" {
 
 // ## Hints
 
-const no_hints = "Refused: hints are only for practice.\n"
-
 test "a hint is hard's push, and changes nothing" {
   with_server(() => {
     connect(["ann"])
@@ -1244,21 +1147,6 @@ test "a hint that's asked for as an opponent comes is given before the new game,
 }
 
 // ## Rematches
-
-const asked = "Rematch asked for.\n"
-const wants_rematch = "Your last opponent wants a rematch. Type rematch to accept.\n"
-const no_rematch = "Refused: there's no rematch to be had.\n"
-
-// Ann, as West, resigns a game against Bob.
-fn finish_game(request: Str = "play\n") {
-  start_game("ann", "bob", request)
-  result = "Game over: West resigns, so East wins.\n{offer}"
-  expect send("ann", "resign\n") == result and receive("bob") == result
-}
-
-fn ask_for_rematch(asker: Str, other: Str) {
-  expect send(asker, "rematch\n") == asked and receive(other) == wants_rematch
-}
 
 test "a rematch begins as any game does, with the banks swapped" {
   with_server(() => {
@@ -1341,7 +1229,7 @@ test "there's no rematch before a game against a person, or during one" {
     connect(["cy"])
     expect send("cy", "rematch\n") == no_rematch
     expect send("cy", "practice\nrematch\n").ends_with(no_rematch)
-    expect send("cy", "resign\n") == "Game over: West resigns, so East wins.\n"
+    expect send("cy", "resign\n") == west_resigns
     expect send("cy", "rematch\n") == no_rematch and send("cy", "rematch now\n") == not_a_command
 
     start_game("ann", "bob")
@@ -1354,7 +1242,7 @@ test "there's no rematch once the opponent has left, even if they had asked" {
   with_server(() => {
     finish_game()
     if asker is some((first, second)) { ask_for_rematch(first, second) }
-    if each(true, false) { close("ann") } else { expect send("ann", "quit\n") == "Goodbye.\n" }
+    if each(true, false) { close("ann") } else { expect send("ann", "quit\n") == goodbye }
     expect receive("bob") == if asker is none { "" } else { request_off }
     expect send("bob", "rematch\n") == no_rematch
   })
@@ -1525,7 +1413,7 @@ test "a shutdown tells both players when one has asked for a rematch" {
     since = checkpoint()
     send_sigterm()
     expect since.exit_codes() == [0] and checkpoint().at - since.at < 1000
-    for player in ["ann", "bob"] { expect receive(player) == "The server is shutting down.\n" }
+    for player in ["ann", "bob"] { expect receive(player) == shutting_down }
   })
 }
 
@@ -1545,9 +1433,6 @@ test "a line that's begun can be finished in the 30 minutes, if a request comes 
 }
 
 // ## Long and unfinished lines
-
-const too_long = "Refused: that line is too long.\n"
-const too_long_for_newcomer = "That line is too long. Goodbye.\n"
 
 test "a player's long line is refused once, and none of it is carried out" {
   line = each("x".repeat(300) + " resign", "resign".pad_end(300), "x".repeat(100_000))
@@ -1733,7 +1618,9 @@ table Letter | text: Str {
 
 // An option can be any byte, even one that would otherwise end a line or erase.
 type TelnetCommand = signal(Signal) | option(Verb, u8) | odd_option(Verb, OddOption)
+
 type Signal = u8 where 0xf0 <= it <= 0xf9
+
 type Verb = u8 where 0xfb <= it <= 0xfe
 
 table OddOption | byte: u8 {
@@ -1806,8 +1693,6 @@ test "a word is what its typist sees, wherever telnet's commands come and howeve
 
 // ## A request that's off
 
-const request_off = "The request for a rematch is off.\n"
-
 test "play withdraws a request, so the friend isn't left waiting alone" {
   with_server(() => {
     finish_game()
@@ -1828,7 +1713,7 @@ test "whoever stays is told that a request is off, whichever of them had asked" 
   with_server(() => {
     finish_game()
     ask_for_rematch("ann", "bob")
-    if each(true, false) { close(leaver) } else { expect send(leaver, "quit\n") == "Goodbye.\n" }
+    if each(true, false) { close(leaver) } else { expect send(leaver, "quit\n") == goodbye }
     expect receive(other) == request_off
   })
 }
@@ -1878,7 +1763,7 @@ test "when both quit at once, neither hears of the request after their goodbye" 
     finish_game()
     ask_for_rematch("ann", "bob")
     heard = simulate(only: [], () => tasks.map(["ann", "bob"], name => send(name, "quit\n")))
-    expect heard.sorted() == ["Goodbye.\n", "{request_off}Goodbye.\n"]
+    expect heard.sorted() == [goodbye, request_off + goodbye]
   })
 }
 
