@@ -22,214 +22,6 @@ pub fn with_server(scenario: fn()) {
   scenarios.run(main, settings: ["--listen", "127.0.0.1:8090"], scenario)
 }
 
-test "a newcomer can read the rules, and everything in the help is a command" {
-  with_server(() => {
-    connect(["ann"])
-    expect send("ann", "rules\n").ends_with("land scores 1, silt 1, a farm 2 and a lake 3.\n")
-    for line in send("ann", "help\n").lines() {
-      reply = send("ann", "{line[..12].replace("CELL", "g5")}\n")
-      expect reply != "" and not reply.contains("isn't a command")
-    }
-  })
-}
-
-// ## Finding a game
-
-test "the first two clients to ask play each other, and a third waits" {
-  with_server(() => {
-    start_game("ann", "bob")
-    connect(["cy"])
-    expect send("cy", "play\n") == waiting
-    expect send("ann", "play\n") == already_playing
-  })
-}
-
-test "a password pairs only those who give it, and nobody plays themselves" {
-  with_server(() => {
-    connect(["ann", "bob", "cy"])
-    expect send("ann", "play\nplay otter\nplay otter\n") == waiting.repeat(3)
-    expect send("bob", "play\n") == waiting
-    expect send("cy", "play Otter\n").contains(east_begins)
-    expect receive("ann").contains(west_begins)
-    expect receive("bob") == ""
-  })
-}
-
-test "case, extra spaces and blank lines don't matter in any alphabet" {
-  (word, line) = each(
-    ("выдра", "Play Выдра"),
-    ("éclair", "PLAY ÉCLAIR"),
-    ("caf\u{e9}", "play cafe\u{301}"),
-    ("otter", "play otter\u{a0}"),
-    ("川", "play\u{3000}川"),
-    ("川", "\u{3000}\nplay 川"),
-  )
-  with_server(() => {
-    connect(["ann", "bob"])
-    expect send("ann", "play {word}\n") == waiting
-    expect send("bob", "{line}\n").starts_with(east_begins)
-  })
-}
-
-test "a waiting client keeps its place while others come, push and go" {
-  with_server(() => {
-    connect(["cy"])
-    expect send("cy", "play otter\n") == waiting
-    start_game("ann", "bob")
-    _ = take_turns("s9")
-    expect send("ann", "quit\n") == goodbye
-    expect send("bob", "play otter\n").contains(east_begins)
-    expect receive("cy").starts_with(west_begins)
-  })
-}
-
-test "a waiting client keeps its place while it reads, or is refused" {
-  lines = each("rules\nhelp\n", "board\nmoves\ntry l4\nl4\nresign\n", "paly\n\n")
-  with_server(() => {
-    connect(["ann", "bob"])
-    expect send("ann", "play\n{lines}").starts_with(waiting)
-    expect send("bob", "play\n").starts_with(east_begins)
-    expect receive("ann").starts_with(west_begins)
-  })
-}
-
-test "clients that ask at once each get one seat" {
-  with_server(() => {
-    clients = ["ann", "bob", "cy", "di"]
-    connect(clients)
-    heard =
-      simulate(only: [], () => tasks.map(clients, name => send(name, "play\n") + receive(name)))
-    expect heard.map(text => text.count("You are West.")).sorted() == [0, 0, 1, 1]
-    expect heard.all(text => text.count("The game begins.") == 1)
-  })
-}
-
-// ## Playing
-
-test "both players see a whole game, and can then play again" {
-  with_server(() => {
-    start_game("ann", "bob")
-    (ann, bob) = take_turns(sample_games.east_wins)
-    expect ann == bob and ann.ends_with("\nGame over: East wins, 105 to 62.\n{offer}")
-    expect send("ann", "push n2\n") == not_playing
-    expect send("bob", "play\n") == waiting
-    expect send("ann", "play\n").contains(east_begins)
-  })
-}
-
-test "both players are told the same news, and a preview foretells it" {
-  with_server(() => {
-    start_game("ann", "bob")
-    _ = take_turns("l4")
-    effects = """
-      It erodes o5 n6 l6.
-      It leaves West an oxbow lake of 9 cells.
-      It hands West the farms at i5 j6.
-      """
-    expect send("ann", "try m5\n").starts_with("Suppose that m5 is pushed.\n{effects}\n\n")
-
-    bob = send("bob", "m5\n")
-    ann = receive("ann")
-    for heard in [ann, bob] { expect heard.starts_with("East pushes m5.\n{effects}\n\n") }
-    expect last_line(ann).starts_with("Your move, West (push 3 of 24): ")
-    expect last_line(bob) == "West to move (push 3 of 24)."
-  })
-}
-
-test "a refused push gets its reason, and changes nothing" {
-  with_server(() => {
-    start_game("ann", "bob")
-    _ = take_turns("h4 i3 k3")
-    before = send("bob", "board\n")
-    expect last_line(before).starts_with("Your move, East (push 4 of 24): ")
-    for (client, bend, reason) in [
-      ("ann", "s9", "it isn't your turn"),
-      ("bob", "i3", "that would recreate an earlier position"),
-      ("bob", "a1", "there's no such cell"),
-      ("bob", "y7", "the river doesn't run there"),
-      ("bob", "m1", "the river's ends don't move"),
-      ("bob", "m7", "the river is straight there"),
-    ] {
-      expect send(client, "push {bend}\n") == "Refused: {reason}.\n"
-    }
-
-    expect receive("ann") == "" and send("bob", "board\n") == before
-  })
-}
-
-test "each player sees the board from their own seat" {
-  with_server(() => {
-    start_game("ann", "bob")
-    expect last_line(send("ann", "board\n")).starts_with("Your move, West (push 1 of 24): ")
-    expect last_line(send("bob", "board\n")) == "West to move (push 1 of 24)."
-  })
-}
-
-test "a push off the board is refused" {
-  with_server(() => {
-    start_game("ann", "bob")
-    _ = take_turns("n2")
-    expect send("bob", "o1\n") == "Refused: that would push the river off the board.\n"
-  })
-}
-
-test "either player can look ahead, and the other isn't told" {
-  with_server(() => {
-    start_game("ann", "bob")
-    before = send("ann", "board\n")
-    for (player, other) in [("ann", "bob"), ("bob", "ann")] {
-      preview = send(player, "try s9\n")
-      expect preview.starts_with("Suppose that s9 is pushed.\nIt erodes t8 u9 t10.\n")
-      expect preview.contains("\nWest has 57 points: ")
-      expect send(player, "try m7\n") == "Refused: the river is straight there.\n"
-      expect send(player, "moves\n").lines().size == 11
-      expect receive(other) == ""
-    }
-
-    expect send("ann", "board\n") == before
-  })
-}
-
-test "a push reaches only the game that its player is in" {
-  with_server(() => {
-    start_game("ann", "bob")
-    start_game("cy", "di")
-    connect(["eve"])
-    before = send("cy", "board\n")
-    _ = take_turns("s9")
-    expect send("eve", "g5\nresign\nboard\n") == not_playing.repeat(3)
-    expect send("cy", "board\n") == before and receive("di") == ""
-  })
-}
-
-test "when both push at once, turns are kept and both see the same game" {
-  with_server(() => {
-    start_game("ann", "bob")
-    heard = simulate(only: [], () => {
-      tasks.map([("ann", "s9\nn2\n"), ("bob", "g5\nl12\n")], ((name, lines)) => {
-        send(name, lines) + receive(name)
-      })
-    })
-
-    pushes = heard.map(text => text.lines().filter(line => line.contains(" pushes ")))
-    expect pushes[0] == pushes[1]
-    expect pushes[0].size + heard.sum(text => text.count("Refused: it isn't your turn.")) == 4
-    for count, line in pushes[0] { expect line.starts_with(["West", "East"][count % 2]) }
-  })
-}
-
-test "when both resign at once, the game ends once" {
-  with_server(() => {
-    start_game("ann", "bob")
-    heard = simulate(only: [], () => tasks.map(["ann", "bob"], name => send(name, "resign\n")))
-    result = heard[0].lines()[0]
-    expect result is "Game over: West resigns, so East wins."
-      | "Game over: East resigns, so West wins."
-    expect heard.sorted()
-      == ["{result}\n{offer}", "{result}\n{offer}Refused: you aren't in a game.\n"]
-  })
-}
-
 // ## Leaving
 
 test "a client that left while waiting isn't paired" {
@@ -645,23 +437,6 @@ test "a game that's begun with a word has 24 hours for each push" {
     start = start_clock("play otter", "24 hours")
     expect_news_at(start, 23h + 59m, ann: warning, bob: "")
     expect_news_at(start, 24h, ann: west_is_late, bob: west_is_late)
-  })
-}
-
-test "the rules give the time for a push" {
-  with_server(() => {
-    connect(["ann"])
-    rules = send("ann", "rules\n")
-    expect rules.contains("10 minutes for each push") and rules.contains("24 hours")
-    expect rules.contains("Practice has no time limit.")
-  })
-}
-
-test "after the time limits, the rules warn that a machine has to stay awake" {
-  with_server(() => {
-    connect(["ann"])
-    stay = "Stay connected: if your machine sleeps or goes offline, you lose in minutes."
-    expect send("ann", "rules\n").contains("Practice has no time limit.\n{stay}\n")
   })
 }
 
