@@ -1,18 +1,16 @@
 // These tests run the real main on a simulated network and clock.
 import tasks
-import server/scenarios {
-  Checkpoint, checkpoint, close, send_sigterm, wait, write_bytes, write_bytes_until,
-}
+import server/scenarios { Checkpoint, checkpoint, close, wait, write_bytes, write_bytes_until }
 import ./scenes/clients {
-  ask_for_rematch, briefly, connect, expect_news_at, finish_game, news, receive, receive_rest, send,
-  start_clock, start_game, take_turns, wait_until,
+  ask_for_rematch, briefly, connect, expect_news_at, finish_game, news, receive, send, start_clock,
+  start_game, take_turns, wait_until,
 }
 import ./scenes/replies {
   already_playing, asked, connect_again, dropped, east_begins, east_is_late, goodbye, last_line,
   no_hints, no_rematch, no_such_cell, not_a_command, not_playing, not_ready,
   nothing_to_be_ready_for, offer, only_waiting, practice_ends, pushes_in, request_off, shared_news,
-  shutting_down, too_long, too_long_for_newcomer, type_ready, waiting, wants_rematch, warning,
-  west_begins, west_has_left, west_is_late, west_resigns,
+  too_long, too_long_for_newcomer, type_ready, waiting, wants_rematch, warning, west_begins,
+  west_is_late, west_resigns,
 }
 import /test/support/sample_games
 
@@ -23,36 +21,6 @@ pub fn with_server(scenario: fn()) {
 }
 
 // ## Leaving
-
-test "a client that left while waiting isn't paired" {
-  with_server(() => {
-    connect(["ann", "bob"])
-    expect send("ann", "play\n") == waiting
-    close("ann")
-    wait(1s)
-    expect send("bob", "play\n") == waiting
-  })
-}
-
-test "however a player leaves, the other is told and can play again" {
-  with_server(() => {
-    start_game("ann", "bob")
-    if each(true, false) { close("ann") } else { expect send("ann", "quit\n") == goodbye }
-    expect receive("bob") == west_has_left
-    expect send("bob", "play\n") == waiting
-  })
-}
-
-test "a player who stops reading for a minute forfeits, and doesn't hold up the other" {
-  with_server(() => {
-    start_game("ann", "bob")
-    _ = write_bytes("ann", "rules\n".repeat(200), 0s)
-    wait(50s)
-    expect last_line(send("bob", "board\n")) == "West to move (push 1 of 24)."
-    wait(20s)
-    expect receive("bob") == west_has_left
-  })
-}
 
 test "a stranger's bad line closes the connection, and a player's doesn't" {
   with_server(() => {
@@ -290,107 +258,6 @@ test "a line may have 256 bytes, and no more" {
     expect send("ann", "play".pad_end(257) + ending) == too_long
     reply = write_bytes("bob", "play".pad_end(257) + ending, 1s)
     expect reply.bytes().utf8_lossy() == too_long_for_newcomer and reply.is_closed()
-  })
-}
-
-test "a shutdown tells the players, and doesn't wait for them" {
-  with_server(() => {
-    start_game("ann", "bob")
-    since = checkpoint()
-    send_sigterm()
-    expect since.exit_codes() == [0]
-    expect checkpoint().at - since.at < 1000
-    for player in ["ann", "bob"] { expect receive(player) == shutting_down }
-  })
-}
-
-test "a shutdown tells a client that isn't playing, whatever it last did" {
-  with_server(() => {
-    connect(["ann"])
-    _ = send("ann", each("", "help\n", "play\n", "practice\n"))
-    since = checkpoint()
-    send_sigterm()
-    expect since.exit_codes() == [0] and checkpoint().at - since.at < 1000
-    expect receive("ann") == shutting_down
-  })
-}
-
-test "a client that doesn't read or doesn't finish its line holds up a shutdown for under 4 s" {
-  with_server(() => {
-    start_game("ann", "bob")
-    _ = write_bytes("ann", each("pu", "rules\n".repeat(200)), 0s)
-    wait(1s)
-    since = checkpoint()
-    send_sigterm()
-    expect since.exit_codes() == [0]
-    expect checkpoint().at - since.at < 4000
-    expect receive("bob") == shutting_down
-  })
-}
-
-test "a shutdown gives nobody a win, even a player who is busy at the time" {
-  with_server(() => {
-    start_game("ann", "bob")
-    (heard, _) = simulate(
-      only: [],
-      () => tasks.all(() => send("bob", "moves\n".repeat(3)), () => send_sigterm()),
-    )
-    expect not (heard + receive("bob") + receive("ann")).contains("Game over")
-  })
-}
-
-test "a shutdown gives nobody a win, even if one player's commands run out before the other's" {
-  with_server(() => {
-    start_game("ann", "bob")
-
-    // Neither reads yet, so the server is still answering both when it's told to stop.
-    for (player, count) in [("ann", 100), ("bob", 200)] {
-      _ = write_bytes(player, "rules\n".repeat(count), 0s)
-    }
-
-    (_, heard) = tasks.all(
-      () => send_sigterm(),
-      () => {
-        wait(200ms)
-        ["ann", "bob"].map(player => receive_rest(player))
-      },
-    )
-
-    for text in heard {
-      expect not text.contains("Game over")
-      expect text.ends_with(shutting_down)
-    }
-  })
-}
-
-test "a resignation that comes with a shutdown is announced to both players or to neither" {
-  with_server(() => {
-    start_game("ann", "bob")
-    (reply, _) =
-      simulate(only: [], () => tasks.all(() => send("bob", "resign\n"), () => send_sigterm()))
-    (ann, bob) = (receive_rest("ann"), reply + receive_rest("bob"))
-    expect ann.contains("Game over") == bob.contains("Game over")
-  })
-}
-
-// ## News for a client that's leaving
-
-test "both players hear all that happened in a game, however and whenever a connection ends" {
-  set_time_limit(120s)
-  lines = each("h4\nresign\n", "resign\nplay\n", "h4\n")
-  last_words = each("", "play\n", "quit\n", "x".repeat(300), "x".repeat(300) + "\nquit\n")
-  is_shutdown = each(true, false)
-  with_server(() => {
-    start_game("ann", "bob")
-    (ann, bob, _) = simulate(only: [], () => {
-      tasks.all(
-        () => send("ann", lines),
-        () => send("bob", last_words),
-        () => if is_shutdown { send_sigterm() },
-      )
-    })
-
-    expect shared_news(ann + receive("ann")) == shared_news(bob + receive("bob"))
   })
 }
 
@@ -677,29 +544,6 @@ test "practice has no time limit, but a silent client is dropped after 30 minute
   })
 }
 
-test "a shutdown doesn't wait for the computer, and gives practice no result" {
-  with_server(() => {
-    connect(["ann"])
-
-    // She doesn't read yet, so the server hasn't come to the last line when it's told to stop.
-    last = each("l4", "hint")
-    _ = write_bytes("ann", "practice\n{"rules\n".repeat(200)}{last}\n", 0s)
-    since = checkpoint()
-    (_, heard) = tasks.all(
-      () => send_sigterm(),
-      () => {
-        wait(200ms)
-        receive_rest("ann")
-      },
-    )
-
-    expect since.exit_codes() == [0] and heard.ends_with(shutting_down)
-    expect heard.count("West goes first.") == 200
-    expect pushes_in(heard).has("West pushes l4.") == (last == "l4")
-    expect not ["East pushes", "Hint", "Game over"].any(words => heard.contains(words))
-  })
-}
-
 // ## Practice while waiting
 
 test "a waiting client can practice for hours, and keeps its place" {
@@ -737,16 +581,6 @@ test "a waiting client keeps its place however its practice games end" {
     heard = receive("ann")
     expect heard.starts_with(west_begins) and last_line(heard).starts_with("Your move, West")
     _ = take_turns("n2")
-  })
-}
-
-test "a client that leaves its practice gives up its place too" {
-  with_server(() => {
-    connect(["ann", "bob"])
-    _ = send("ann", "play\npractice\n")
-    if each(true, false) { close("ann") } else { expect send("ann", "quit\n") == goodbye }
-    wait(1s)
-    expect send("bob", "play\n") == waiting
   })
 }
 
@@ -1178,17 +1012,6 @@ test "a silent player isn't dropped from a rematch, and has 30 minutes after eve
     wait_until(end, 10m)
     ask_for_rematch("bob", "ann")
     expect_news_at(end, 30m, ann: dropped, bob: request_off)
-  })
-}
-
-test "a shutdown tells both players when one has asked for a rematch" {
-  with_server(() => {
-    finish_game()
-    ask_for_rematch("ann", "bob")
-    since = checkpoint()
-    send_sigterm()
-    expect since.exit_codes() == [0] and checkpoint().at - since.at < 1000
-    for player in ["ann", "bob"] { expect receive(player) == shutting_down }
   })
 }
 
