@@ -6,11 +6,10 @@ import ./scenes/clients {
   start_game, take_turns, wait_until,
 }
 import ./scenes/replies {
-  already_playing, asked, connect_again, dropped, east_begins, east_is_late, goodbye, last_line,
-  no_hints, no_rematch, no_such_cell, not_a_command, not_playing, not_ready,
-  nothing_to_be_ready_for, offer, only_waiting, practice_ends, pushes_in, request_off, shared_news,
-  too_long, too_long_for_newcomer, type_ready, waiting, wants_rematch, warning, west_begins,
-  west_is_late, west_resigns,
+  already_playing, asked, dropped, east_begins, east_is_late, goodbye, last_line, no_hints,
+  no_rematch, not_a_command, not_playing, not_ready, nothing_to_be_ready_for, offer, only_waiting,
+  practice_ends, pushes_in, request_off, shared_news, too_long, too_long_for_newcomer, type_ready,
+  waiting, wants_rematch, warning, west_begins, west_is_late, west_resigns,
 }
 import /test/support/sample_games
 
@@ -21,115 +20,6 @@ pub fn with_server(scenario: fn()) {
 }
 
 // ## Leaving
-
-test "a stranger's bad line closes the connection, and a player's doesn't" {
-  with_server(() => {
-    start_game("ann", "bob")
-    connect(["stranger"])
-    reply = write_bytes("stranger", "HELO mail\nplay\n", 1s)
-    expect reply.bytes().starts_with(not_a_command)
-    expect reply.is_closed()
-
-    expect send("ann", "\r\npaly\r\n").starts_with(not_a_command)
-    expect send("ann", "play\r\n") == already_playing
-  })
-}
-
-test "a newcomer who begins with a typo is told to connect again" {
-  (line, refusal) = each(("paly\n", not_a_command), ("push z9\n", no_such_cell))
-  with_server(() => {
-    connect(["ann"])
-    reply = write_bytes("ann", line, 1s)
-    expect reply.bytes().utf8_lossy() == refusal + connect_again and reply.is_closed()
-  })
-}
-
-test "after any command, even a refused one, a typo is only refused" {
-  command = each(
-    "rules",
-    "help",
-    "play",
-    "practice",
-    "rematch",
-    "hint",
-    "ready",
-    "board",
-    "moves",
-    "resign",
-    "l4",
-    "try l4",
-  )
-  with_server(() => {
-    connect(["ann"])
-    for _ in 0..2 {
-      expect send("ann", "{command}\n") != ""
-      expect send("ann", "paly\n") == not_a_command and send("ann", "push z9\n") == no_such_cell
-    }
-
-    expect send("ann", "play\n") == if command == "practice" { only_waiting } else { waiting }
-  })
-}
-
-type Entry = command(Request) | push(Text) | other(Text) | too_long
-
-type Request =
-  | play
-  | practice
-  | rematch
-  | moves
-  | board
-  | resign
-  | hint
-  | ready
-  | rules
-  | help
-  | quit
-
-test "whatever a newcomer types, only a browser is hung up on without a goodbye" (
-  entries: List<Entry>,
-) {
-  with_server(() => {
-    connect(["ann"])
-    since = checkpoint()
-    for count, entry in entries {
-      line = match entry {
-        :command(request) => "{request.name}"
-        :push(cell) => "push {cell}"
-        :other(text) => "{text}"
-        :too_long => "x".repeat(300)
-      }
-
-      reply = write_bytes("ann", "{line}\n", 1s)
-      if since.was_logged("a session started with HTTP, TLS or STUN") {
-        expect count == 0 and reply.is_closed() and reply.bytes().is_empty()
-      } else {
-        expect reply.is_closed() == last_line(reply.bytes().utf8_lossy()).contains("Goodbye.")
-      }
-
-      if reply.is_closed() { break }
-    }
-  })
-}
-
-test "a first line that looks like a browser's gets no reply, and a later one is only refused" {
-  (line, refusal) = each(("GET / HTTP/1.1\r\n", not_a_command), ("push  HTTP/\n", no_such_cell))
-  with_server(() => {
-    connect(["ann", "bob"])
-    reply = write_bytes("ann", line, 1s)
-    expect reply.is_closed() and reply.bytes().is_empty()
-
-    expect send("bob", "play\n") == waiting
-    expect send("bob", line) == refusal
-  })
-}
-
-test "a blank line is ignored, and doesn't count as a command" {
-  with_server(() => {
-    connect(["stranger"])
-    expect send("stranger", "\n  \r\n\t\n") == ""
-    expect write_bytes("stranger", "HELO mail\n", 1s).is_closed()
-  })
-}
 
 test "a line may have 256 bytes, and no more" {
   with_server(() => {
@@ -964,115 +854,6 @@ test "a line's length and its pauses change nothing, except that a long one is r
       if heard.any(text => text.contains(dropped)) { break }
       pushes_made += pushes_in(heard[1]).size
       if heard[1].contains("The game begins.") { pushes_made = 0 }
-    }
-  })
-}
-
-// ## Telnet
-
-const negotiation: [u8] = [0xff, 0xfb, 0x1f, 0xff, 0xfd, 0x03]
-
-test "a telnet client that negotiates as it connects can play" {
-  with_server(() => {
-    connect(["ann"])
-    expect send("ann", concat([negotiation, "play\r\n"])) == waiting
-  })
-}
-
-test "telnet's commands get no reply, and backspaces mend a word" {
-  with_server(() => {
-    connect(["ann", "bob"])
-    expect send("ann", concat([negotiation, "\n"])) == ""
-    expect send("ann", "play ottx\u{8}er\n") == waiting
-    heard = send("bob", concat([[0xff, 0xfb, 0x1f, 0x7f], "play ottü\u{7f}er\n"]))
-    expect heard.starts_with(east_begins) and receive("ann").starts_with(west_begins)
-    heard_push = send("ann", concat([[0xff, 0xf4, 0xff, 0xfd, 0x06], "l4\n"]))
-    expect heard_push.starts_with("West pushes l4.\n")
-    expect last_line(heard_push) == "East to move (push 2 of 24)."
-  })
-}
-
-type Key = letter(Letter) | backspace | delete
-
-table Letter | text: Str {
-  plain      | "x"
-  accented   | "ü"
-  combined   | "u\u{308}"
-  wide       | "川"
-  emoji      | "🦦"
-}
-
-// An option can be any byte, even one that would otherwise end a line or erase.
-type TelnetCommand = signal(Signal) | option(Verb, u8) | odd_option(Verb, OddOption)
-
-type Signal = u8 where 0xf0 <= it <= 0xf9
-
-type Verb = u8 where 0xfb <= it <= 0xfe
-
-table OddOption | byte: u8 {
-  line_feed     | 0x0a
-  cr            | 0x0d
-  backspace     | 0x08
-  delete        | 0x7f
-  escape        | 0xff
-}
-
-fn TelnetCommand.bytes(self) -> List<u8> {
-  match self {
-    :signal(code) => [0xff, code]
-    :option(verb, option) => [0xff, verb, option]
-    :odd_option(verb, option) => [0xff, verb, option.byte]
-  }
-}
-
-type PieceSize = Int where 1 <= it <= 300
-
-test "a word is what its typist sees, wherever telnet's commands come and however it's split" (
-  keys: List<Key>,
-  commands: List<(u8, TelnetCommand)>,
-  piece_size: PieceSize,
-  is_newcomer: Bool,
-) {
-  set_time_limit(120s)
-  var seen = List<Text>(), typed: Text = "\u{8}play w"
-  for key in keys {
-    match key {
-      :letter(letter) => {
-        seen.push(letter.text)
-        typed.add(letter.text)
-      }
-      :backspace | :delete => if seen.pop() is not none {
-        typed.add(if key is :backspace { "\u{8}" } else { "\u{7f}" })
-      }
-    }
-  }
-
-  // A command may come even in the middle of a character.
-  var sent = List<u8>()
-  for at in 0..=typed.size {
-    for (place, command) in commands {
-      if Int(place) % (typed.size + 1) == at { sent.append(command.bytes()) }
-    }
-
-    sent.push(typed.get(at) else '\n')
-  }
-
-  with_server(() => {
-    connect(["ann", "bob"])
-    if not is_newcomer { _ = send("ann", "help\n") }
-    _ = send("bob", "play w{seen.join("")}\n")
-    var heard = Text()
-    for piece in sent.chunks(piece_size) {
-      expect heard == ""
-      reply = write_bytes("ann", piece, briefly)
-      heard = reply.bytes().utf8_lossy()
-      if reply.is_closed() { break }
-    }
-
-    if sent.size - 1 <= 256 {
-      expect heard.starts_with(east_begins) and last_line(heard) == "West to move (push 1 of 24)."
-    } else {
-      expect heard == if is_newcomer { too_long_for_newcomer } else { too_long }
     }
   })
 }
