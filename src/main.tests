@@ -1,4 +1,5 @@
-// These tests run the real main on a simulated network and clock.
+// The tests in scenes/ run the real main on a simulated network and clock. Each file has one
+// subject.
 import server/scenarios
 
 pub fn with_server(scenario: fn()) {

@@ -2,7 +2,9 @@
 import tasks
 import server/scenarios
 import ./clients { connect, receive, send, start_game }
-import ./replies { no_hints, not_playing, practice_ends, pushes_in, type_ready, waiting }
+import ./replies {
+  no_hints, not_playing, practice_ends, pushes_in, too_long, type_ready, waiting, west_resigns,
+}
 import /src/main { with_server }
 
 with scenarios
@@ -22,6 +24,15 @@ test "a hint is hard's at any level, and leaves the computer at its own" {
     _ = send("ann", "practice {each("easy", "medium")}\n")
     expect send("ann", "hint\n") == "Hint: push h4.\n"
     expect pushes_in(send("ann", "h4\n")) == ["West pushes h4.", "East pushes i3."]
+  })
+}
+
+test "lines that come with a hint are answered after it, in order" {
+  with_server(() => {
+    connect(["ann"])
+    heard = send("ann", "practice hard\nhint\n{"x".repeat(300)}\nresign\n")
+    (_, after_prompt) = heard.cut_text("Your move, West (push 1 of 24): ")
+    expect after_prompt?.cut('\n').1 == "Hint: push h4.\n{too_long}{west_resigns}"
   })
 }
 

@@ -5,8 +5,9 @@ import ./clients {
   ask_for_rematch, connect, expect_news_at, finish_game, receive, send, take_turns, wait_until,
 }
 import ./replies {
-  already_playing, east_begins, last_line, no_hints, not_ready, nothing_to_be_ready_for, offer,
-  practice_ends, pushes_in, type_ready, warning, west_is_late, west_resigns,
+  already_playing, east_begins, goodbye, last_line, no_hints, no_rematch, not_ready,
+  nothing_to_be_ready_for, offer, practice_ends, pushes_in, type_ready, warning, west_has_left,
+  west_is_late, west_resigns,
 }
 import /src/main { with_server }
 
@@ -74,6 +75,26 @@ test "there's nothing to be ready for outside a game, in practice or in a later 
     _ = (send("bob", "play\n"), receive("ann"))
     expect send("ann", "ready\n") == nothing_to_be_ready_for
     _ = take_turns("n2")
+  })
+}
+
+test "a player who isn't ready can still quit, which forfeits" {
+  with_server(() => {
+    _ = interrupt_practice()
+    expect send("ann", "quit\n") == goodbye and receive("bob") == west_has_left
+    expect send("bob", "rematch\n") == no_rematch
+  })
+}
+
+test "a player who never got ready needn't in the rematch" {
+  with_server(() => {
+    _ = interrupt_practice()
+    _ = (send("bob", "resign\n"), receive("ann"))
+    ask_for_rematch("ann", "bob")
+    heard = [send("bob", "rematch\n"), receive("ann")]
+    expect heard.all(text => text.starts_with("The game begins.") and not text.contains(type_ready))
+    expect last_line(send("bob", "l4\n")) == "East to move (push 2 of 24)."
+    expect last_line(send("ann", "m5\n")) == "West to move (push 3 of 24)."
   })
 }
 

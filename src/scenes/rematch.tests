@@ -7,9 +7,11 @@ import ./clients {
 }
 import ./replies {
   already_playing, asked, east_begins, goodbye, last_line, no_rematch, not_a_command, offer,
-  request_off, waiting, wants_rematch, warning, west_begins, west_is_late, west_resigns,
+  only_waiting, pushes_in, request_off, too_long, waiting, wants_rematch, warning, west_begins,
+  west_is_late, west_resigns,
 }
 import /src/main { with_server }
+import /test/support/sample_games
 
 with scenarios
 
@@ -60,6 +62,19 @@ test "a game that's played out with 24 hours for each push has the same in its r
     expect receive("ann").starts_with(east_begins + told)
     expect_news_at(start, 23h + 59m, ann: "", bob: warning)
     expect_news_at(start, 24h, ann: west_is_late, bob: west_is_late)
+  })
+}
+
+test "a draw can have a rematch" {
+  with_server(() => {
+    start_game("ann", "bob", "play otter\n")
+    (ann, bob) = take_turns(sample_games.drawn)
+    expect ann == bob and ann.ends_with("\nGame over: a draw, 96 to 96.\n{offer}")
+
+    ask_for_rematch("ann", "bob")
+    told = "You have 24 hours for each push.\n"
+    expect send("bob", "rematch\n").starts_with(west_begins + told)
+    expect receive("ann").starts_with(east_begins + told)
   })
 }
 
@@ -164,6 +179,17 @@ test "the other player's play leaves a request standing, if it has to wait" {
   })
 }
 
+test "a play that's refused withdraws nothing" {
+  with_server(() => {
+    finish_game()
+    ask_for_rematch("ann", "bob")
+    expect send("ann", "play my friend\n") == not_a_command
+    expect send("ann", "play{" ".repeat(300)}\n") == too_long and receive("bob") == ""
+    expect send("bob", "rematch\n").starts_with(west_begins)
+    expect receive("ann").starts_with(east_begins)
+  })
+}
+
 // ## No rematch to be had
 
 test "there's no rematch before a game against a person, or during one" {
@@ -208,6 +234,17 @@ test "play withdraws a request, so the friend isn't left waiting alone" {
   })
 }
 
+test "a player who withdraws a request goes on practicing" {
+  with_server(() => {
+    finish_game()
+    _ = send("ann", "practice\n")
+    ask_for_rematch("ann", "bob")
+    expect send("ann", "play friend\n") == request_off + only_waiting
+    expect receive("bob") == request_off
+    expect pushes_in(send("ann", "l4\n")) == ["West pushes l4.", "East pushes j4."]
+  })
+}
+
 test "a request that's accepted just as it's withdrawn either begins a game or is off" {
   with_server(() => {
     finish_game()
@@ -240,6 +277,25 @@ test "a request lapses when either player begins a game with someone else" {
     ask_for_rematch(mover, "cy")
     expect send(other, "rematch\n") == no_rematch
     expect send("cy", "rematch\n").starts_with(west_begins)
+  })
+}
+
+test "one new game can call off two requests, and each of the four is told once" {
+  with_server(() => {
+    finish_game()
+    start_game("cy", "di")
+    _ = (send("cy", "resign\n"), receive("di"))
+    ask_for_rematch("bob", "ann")
+    ask_for_rematch("cy", "di")
+    expect send("ann", "play otter\n") == waiting
+    for other in ["bob", "cy", "di"] { expect receive(other) == "" }
+
+    (cy, ann) = (send("cy", "play otter\n"), receive("ann"))
+    expect ann.starts_with(request_off + west_begins) and ann.count(request_off) == 1
+    expect cy.starts_with(request_off + east_begins) and cy.count(request_off) == 1
+    for other in ["bob", "di"] {
+      expect receive(other) == request_off and send(other, "rematch\n") == no_rematch
+    }
   })
 }
 
