@@ -36,7 +36,7 @@ fn Match.player(self, bank: Bank) -> ClientId {
 data Seat { match_id: MatchId, bank: Bank }
 
 // Practice isn't one of these, since it goes on beside browsing or waiting.
-type Activity = browsing | waiting(password: Text) | playing(Seat)
+type Activity = browsing | waiting(word: Text) | playing(Seat)
 
 // An outbox needs no limit. It's emptied before each of its client's commands, and an opponent can
 // only add a few messages to it before it's that client's turn. Requests for a rematch are the
@@ -45,7 +45,7 @@ data Client { activity: Activity = :browsing, outbox: Text = "", games_ended: In
 
 pub type Lobby {
   clients: Table<ClientId, Client> = Table(),
-  waiting: Table<Text, ClientId> = Table(),  // by password
+  waiting: Table<Text, ClientId> = Table(),  // by word
   matches: Table<MatchId, Match> = Table(),
   practices: Table<ClientId, Practice> = Table(),
   rematches: Table<ClientId, Rematch> = Table(),
@@ -71,10 +71,10 @@ pub type Lobby {
   }
   // Those who can be paired are just those who are connected and waiting.
   claim every id: ClientId {
-    if activity(@clients, id) is some(:waiting(password)) { @waiting.get(password) == id }
+    if activity(@clients, id) is some(:waiting(word)) { @waiting.get(word) == id }
   }
-  claim every password: Text {
-    if @waiting.get(password) is some(id) { activity(@clients, id) == :waiting(password) }
+  claim every word: Text {
+    if @waiting.get(word) is some(id) { activity(@clients, id) == :waiting(word) }
   }
   // **Other bank.** A rematch is between two clients that aren't playing a person, and who agree on
   // its banks and its pace. At most one has asked, since it begins when both have.
@@ -157,8 +157,8 @@ pub fn Lobby.depart(edit self, edit tx: Tx, id: ClientId, is_shutdown: Bool = fa
 
   // Anyone else who was waiting or practicing still is.
   claim @keeps_other_practices(id, old self)
-  claim every password: Text {
-    (old @waiting).get(password) == id or @waiting.get(password) == (old @waiting).get(password)
+  claim every word: Text {
+    (old @waiting).get(word) == id or @waiting.get(word) == (old @waiting).get(word)
   }
 
   // Only its own rematch lapses, and a game that it leaves has none.
@@ -261,8 +261,8 @@ pub fn Lobby.run(edit self, edit tx: Tx, id: ClientId, command: Command, now: Mo
 
   // **Same word.** Any client that isn't playing a person can ask for a game, and meets no
   // stranger.
-  claim if command is :play(password) {
-    succeeds == (seat is none) and (fails or @has_paired(id, password, now, old self))
+  claim if command is :play(word) {
+    succeeds == (seat is none) and (fails or @has_paired(id, word, now, old self))
   }
 
   // **Both ask.** A rematch begins just when the opponent has already asked for it.
@@ -293,7 +293,7 @@ pub fn Lobby.run(edit self, edit tx: Tx, id: ClientId, command: Command, now: Mo
   claim if fails { @has_same_rows(old self) }
 
   match command {
-    :play(password) => @find_opponent(edit tx, id, password, now)
+    :play(word) => @find_opponent(edit tx, id, word, now)
     :practice(level, bank) => @start_practice(edit tx, id, level, bank)
     :rematch => @ask_for_rematch(edit tx, id, now)
     :in_game(game_command) if @practices.has(id) => @run_in_practice(edit tx, id, game_command)
@@ -306,11 +306,11 @@ pub fn Lobby.run(edit self, edit tx: Tx, id: ClientId, command: Command, now: Mo
   }
 }
 
-fn Lobby.find_opponent(edit self, edit tx: Tx, id: ClientId, password: Str, now: MonotonicTime) {
+fn Lobby.find_opponent(edit self, edit tx: Tx, id: ClientId, word: Str, now: MonotonicTime) {
   claim fails == ((old self).seat_of(id) is not none)
   claim if fails { identical(self, old self) }
   claim if succeeds {
-    @has_paired(id, password, now, old self) and @has_withdrawn(id, old self)
+    @has_paired(id, word, now, old self) and @has_withdrawn(id, old self)
   }
 
   claim every match_id: MatchId {
@@ -320,13 +320,13 @@ fn Lobby.find_opponent(edit self, edit tx: Tx, id: ClientId, password: Str, now:
   if @clients.at(id).activity is :playing(_) { fail SeatError.already_playing }
   @withdraw_request(edit tx, id)
   @stop_waiting(id)
-  if @waiting.get(password) is some(opponent) {
-    prove opponent != id and (old @waiting).get(password) == opponent
-    clock = TurnClock { pace: turn_clock.pace_for(password), started: now }
+  if @waiting.get(word) is some(opponent) {
+    prove opponent != id and (old @waiting).get(word) == opponent
+    clock = TurnClock { pace: turn_clock.pace_for(word), started: now }
     @pair(edit tx, id, :east, opponent, clock)
   } else {
-    @waiting.put(password, id)
-    @clients.at_to_edit(id).activity = :waiting(password)
+    @waiting.put(word, id)
+    @clients.at_to_edit(id).activity = :waiting(word)
     @tell(edit tx, id, "Waiting for an opponent.")
     if not @practices.has(id) {
       @tell(edit tx, id, "Type practice to play the computer while you wait.")
@@ -335,13 +335,13 @@ fn Lobby.find_opponent(edit self, edit tx: Tx, id: ClientId, password: Str, now:
 }
 
 fn Lobby.stop_waiting(edit self, id: ClientId) {
-  claim every password: Text {
-    @waiting.get(password)
-      == if (old @waiting).get(password) == id { none } else { (old @waiting).get(password) }
+  claim every word: Text {
+    @waiting.get(word)
+      == if (old @waiting).get(word) == id { none } else { (old @waiting).get(word) }
   }
 
-  :waiting(password) = @clients.at(id).activity else return
-  @waiting.remove(password)
+  :waiting(word) = @clients.at(id).activity else return
+  @waiting.remove(word)
   @clients.at_to_edit(id).activity = :browsing
 }
 
@@ -682,17 +682,11 @@ spec fn Lobby.has_pushed(self, id: MatchId, bend: Cell, now: MonotonicTime, was:
 
 // Whether the client is playing whoever was waiting on that word, or else is waiting on it, with
 // everyone else as they were. Each player has to get ready if they were practicing.
-spec fn Lobby.has_paired(
-  self,
-  id: ClientId,
-  password: Str,
-  now: MonotonicTime,
-  was: Lobby,
-) -> Bool {
-  first = was.waiting.get(password) else id
-  clock = TurnClock { pace: if password == "" { :quick } else { :slow }, started: now }
+spec fn Lobby.has_paired(self, id: ClientId, word: Str, now: MonotonicTime, was: Lobby) -> Bool {
+  first = was.waiting.get(word) else id
+  clock = TurnClock { pace: if word == "" { :quick } else { :slow }, started: now }
   (if first == id {
-    @waiting.get(password) == id and @keeps_practice(id, was)
+    @waiting.get(word) == id and @keeps_practice(id, was)
   } else {
     @has_new_game(west: first, east: id, clock, Unready {
       west: was.practices.has(first),

@@ -1,4 +1,4 @@
-// With few clients and passwords, random steps often meet.
+// With few clients and words, random steps often meet.
 type Person = ann | bob | cy | di
 
 type Step =
@@ -99,7 +99,7 @@ fn Lobby.expect_consistent(self) {
   for id in @clients.keys() {
     match @clients.at(id).activity {
       :browsing => {}
-      :waiting(password) => expect @waiting.get(password) == id
+      :waiting(word) => expect @waiting.get(word) == id
       :playing(seat) => {
         expect @player(seat.match_id, seat.bank) == id
         expect @matches.at(seat.match_id).game.verdict() is none

@@ -5,7 +5,7 @@ import ./computer { Level }
 import ./hex { Cell }
 
 pub type Command =
-  | play(password: Text)  // The password is empty for a game with anyone.
+  | play(word: Text)  // The word is empty for a game with anyone.
   | practice(level: Level, bank: Bank)
   | rematch
   | in_game(GameCommand)
@@ -26,7 +26,7 @@ pub fn parse(line: [u8]) -> Command {
   words = unicode.words(key)
   match words {
     ["play"] => :play("")
-    ["play", password] => :play(password)
+    ["play", word] => :play(word)
     ["practice", ..] => parse_practice(words[1..])
     ["rematch"] => :rematch
     ["push", name] => :in_game(:push(parse_cell(name)))

@@ -5,9 +5,9 @@ pub table Pace | limit: Duration | words: Str {
   slow         | 24h             | "24 hours"
 }
 
-// Friends, who meet by a password, can play slowly.
-pub fn pace_for(password: Str) -> Pace {
-  if password.is_empty() { :quick } else { :slow }
+// Friends, who meet by a word, can play slowly.
+pub fn pace_for(word: Str) -> Pace {
+  if word.is_empty() { :quick } else { :slow }
 }
 
 const warning_time = 1m

@@ -16,7 +16,7 @@ test "the first two clients to ask play each other, and a third waits" {
   })
 }
 
-test "a password pairs only those who give it, and nobody plays themselves" {
+test "a word pairs only those who give it, and nobody plays themselves" {
   with_server(() => {
     connect(["ann", "bob", "cy"])
     expect send("ann", "play\nplay otter\nplay otter\n") == waiting.repeat(3)
