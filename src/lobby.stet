@@ -1,6 +1,6 @@
 // Who is connected, who is waiting for a game, and who is playing whom. Nothing here waits or
 // touches a socket: what a client is told goes into its outbox, which its own task sends.
-part lobby/commands, lobby/outbox, lobby/practice, lobby/rematch
+part lobby/commands, lobby/outbox, lobby/pairing, lobby/practice, lobby/rematch
 
 import shared_state { SharedState, Table, Tx, Visitor }
 import tasks
@@ -170,46 +170,7 @@ pub fn Lobby.is_seated(self, id: ClientId) -> Bool { @clients.at(id).activity is
 // How many games against a person the client has been in that are now over.
 pub fn Lobby.games_ended(self, id: ClientId) -> Int { @clients.at(id).games_ended }
 
-// ## Finding a game
-
-fn Lobby.find_opponent(edit self, edit tx: Tx, id: ClientId, word: Str, now: MonotonicTime) {
-  claim fails == ((old self).seat_of(id) is not none)
-  claim if fails { identical(self, old self) }
-  claim if succeeds {
-    @has_paired(id, word, now, old self) and @has_withdrawn(id, old self)
-  }
-
-  claim every match_id: MatchId {
-    if old @matches.has(match_id) { @keeps_game(match_id, old self) }
-  }
-
-  if @clients.at(id).activity is :playing(_) { fail SeatError.already_playing }
-  @withdraw_request(edit tx, id)
-  @stop_waiting(id)
-  if @waiting.get(word) is some(opponent) {
-    prove opponent != id and (old @waiting).get(word) == opponent
-    clock = TurnClock { pace: turn_clock.pace_for(word), started: now }
-    @pair(edit tx, id, :east, opponent, clock)
-  } else {
-    @waiting.put(word, id)
-    @clients.at_to_edit(id).activity = :waiting(word)
-    @tell(edit tx, id, "Waiting for an opponent.")
-    if not @practices.has(id) {
-      @tell(edit tx, id, "Type practice to play the computer while you wait.")
-    }
-  }
-}
-
-fn Lobby.stop_waiting(edit self, id: ClientId) {
-  claim every word: Text {
-    @waiting.get(word)
-      == if (old @waiting).get(word) == id { none } else { (old @waiting).get(word) }
-  }
-
-  :waiting(word) = @clients.at(id).activity else return
-  @waiting.remove(word)
-  @clients.at_to_edit(id).activity = :browsing
-}
+// ## Matches
 
 // A command never names a game or a bank, so a client can only act from its own seat.
 fn Lobby.run_in_game(
@@ -263,85 +224,6 @@ fn Lobby.get_ready(edit self, edit tx: Tx, id: ClientId) {
 
 fn Lobby.is_ready(self, seat: Seat) -> Bool {
   not @matches.at(seat.match_id).unready.has(seat.bank)
-}
-
-// ## Matches
-
-// Takes two clients from whatever they're doing into a new game. `id` has just asked for it and
-// gets `bank`, and `opponent` had asked before.
-fn Lobby.pair(
-  edit self,
-  edit tx: Tx,
-  id: ClientId,
-  bank: Bank,
-  opponent: ClientId,
-  clock: TurnClock,
-) {
-  proved require id != opponent
-  proved require activity(@clients, id) is some(:browsing | :waiting(_))
-  proved require activity(@clients, opponent) is some(:browsing | :waiting(_))
-  claim @has_seated(id, bank, opponent, clock, old self)
-  claim @has_dropped_rematches(id, opponent, old self)
-  claim every match_id: MatchId {
-    if old @matches.has(match_id) { @keeps_game(match_id, old self) }
-  }
-
-  // Even the client who has just asked may not have known that a game would begin.
-  (west, east) = if bank is :west { (id, opponent) } else { (opponent, id) }
-  unready = Unready { west: @practices.has(west), east: @practices.has(east) }
-  @clear_for_match(edit tx, opponent)
-  @clear_for_match(edit tx, id)
-  @start_match(edit tx, west, east, clock, unready)
-}
-
-fn Lobby.clear_for_match(edit self, edit tx: Tx, id: ClientId) {
-  proved require activity(@clients, id) is some(:browsing | :waiting(_))
-  claim activity(@clients, id) == :browsing and not @practices.has(id)
-  claim @has_dropped_rematches(id, id, old self) and @keeps_other_practices(id, old self)
-  claim every other: ClientId {
-    other == id or activity(@clients, other) == activity(old @clients, other)
-  }
-
-  @call_off_request(edit tx, id)
-  @drop_rematch(id)
-  @stop_waiting(id)
-  @interrupt_practice(edit tx, id)
-}
-
-fn Lobby.start_match(
-  edit self,
-  edit tx: Tx,
-  west: ClientId,
-  east: ClientId,
-  clock: TurnClock,
-  unready: Unready,
-) {
-  proved require west != east
-  proved require activity(@clients, west) == :browsing and activity(@clients, east) == :browsing
-  proved require not @practices.has(west) and not @practices.has(east)
-  proved require not @rematches.has(west) and not @rematches.has(east)
-  claim @has_new_game(west, east, clock, unready)
-  claim every other: ClientId {
-    other == west or other == east or activity(@clients, other) == activity(old @clients, other)
-  }
-
-  claim every other: MatchId {
-    if old @matches.has(other) { @keeps_game(other, old self) }
-  }
-
-  @matches_started += 1
-  id = MatchId(@matches_started)
-  @matches.put(id, Match { game: Game(), west, east, clock, unready })
-  @clients.at_to_edit(west).activity = :playing(Seat { match_id: id, bank: :west })
-  @clients.at_to_edit(east).activity = :playing(Seat { match_id: id, bank: :east })
-  tx.wake_all(turn_started(west))
-  for bank in Bank.all {
-    @tell(edit tx, @player(id, bank), manual.game_begins(bank, clock.pace))
-    @show_board(edit tx, id, bank)
-    if unready.has(bank) {
-      @tell(edit tx, @player(id, bank), "Type ready to start playing.")
-    }
-  }
 }
 
 fn Lobby.player(self, id: MatchId, bank: Bank) -> ClientId { @matches.at(id).player(bank) }
@@ -544,58 +426,6 @@ spec fn Lobby.has_pushed(self, id: MatchId, bend: Cell, now: MonotonicTime, was:
     and after.game.verdict() is none
     and (after.west, after.east, after.unready) == (before.west, before.east, before.unready)
     and after.clock == TurnClock { pace: before.clock.pace, started: now, has_warned: false }
-}
-
-// Whether the client is playing whoever was waiting on that word, or else is waiting on it, with
-// everyone else as they were. Each player has to get ready if they were practicing.
-spec fn Lobby.has_paired(self, id: ClientId, word: Str, now: MonotonicTime, was: Lobby) -> Bool {
-  first = was.waiting.get(word) else id
-  clock = TurnClock { pace: if word == "" { :quick } else { :slow }, started: now }
-  (if first == id {
-    @waiting.get(word) == id and @keeps_practice(id, was)
-  } else {
-    @has_new_game(west: first, east: id, clock, Unready {
-      west: was.practices.has(first),
-      east: was.practices.has(id),
-    })
-  })
-    and every other: ClientId {
-      other == id
-        or other == first
-        or (activity(@clients, other) == activity(was.clients, other)
-          and @keeps_practice(other, was))
-    }
-}
-
-// Whether the two are in a new game, with `id` on that bank and everyone else as they were. Each
-// has to get ready if they were practicing.
-spec fn Lobby.has_seated(
-  self,
-  id: ClientId,
-  bank: Bank,
-  opponent: ClientId,
-  clock: TurnClock,
-  was: Lobby,
-) -> Bool {
-  (west, east) = if bank is :west { (id, opponent) } else { (opponent, id) }
-  unready = Unready { west: was.practices.has(west), east: was.practices.has(east) }
-  @has_new_game(west, east, clock, unready) and every other: ClientId {
-    other == id
-      or other == opponent
-      or (activity(@clients, other) == activity(was.clients, other) and @keeps_practice(other, was))
-  }
-}
-
-spec fn Lobby.has_new_game(
-  self,
-  west: ClientId,
-  east: ClientId,
-  clock: TurnClock,
-  unready: Unready,
-) -> Bool {
-  @matches.get(MatchId(@matches_started)) is some(held)
-    and (held.west, held.east, held.clock, held.unready) == (west, east, clock, unready)
-    and held.game.history.size == 1
 }
 
 spec fn Lobby.has_carried_out(
