@@ -167,19 +167,26 @@ spec fn activity(clients: Table<ClientId, Client>, id: ClientId) -> Activity? {
   clients.get(id)?.activity
 }
 
-// Whether all that has changed is what clients have been told.
-spec fn Lobby.is_as_it_was(self, was: Lobby) -> Bool {
-  @is_as_it_was_but_for_rematches(was) and identical(@rematches, was.rematches)
-}
+// What a call may change. A client's news is what's in its outbox.
+spec type Scope = news | news_and_rematches | news_and_practice(ClientId)
 
-spec fn Lobby.is_as_it_was_but_for_rematches(self, was: Lobby) -> Bool {
-  identical(@matches, was.matches)
+spec fn Lobby.has_changed_only(self, scope: Scope, was: Lobby) -> Bool {
+  keeps_practices = if scope is :news_and_practice(id) {
+    @keeps_other_practices(id, was)
+  } else {
+    identical(@practices, was.practices)
+  }
+
+  keeps_practices
+    and (scope is :news_and_rematches or identical(@rematches, was.rematches))
+    and identical(@matches, was.matches)
     and identical(@waiting, was.waiting)
-    and identical(@practices, was.practices)
     and every id: ClientId { activity(@clients, id) == activity(was.clients, id) }
 }
 
-spec fn Lobby.has_same_rows(self, was: Lobby) -> Bool {
+// Not even the news. Games are compared one at a time, since a table isn't `identical` once a row
+// has been taken to edit, as it is for a push that's then refused.
+spec fn Lobby.has_changed_nothing(self, was: Lobby) -> Bool {
   identical(@clients, was.clients)
     and identical(@rematches, was.rematches)
     and identical(@waiting, was.waiting)

@@ -97,7 +97,7 @@ pub fn Lobby.run(edit self, edit tx: Tx, id: ClientId, command: Command, now: Mo
   claim command is :play(_) or accepts or identical(@waiting, old @waiting)
 
   // A refused command changes nothing, even before its edits are dropped.
-  claim if fails { @has_same_rows(old self) }
+  claim if fails { @has_changed_nothing(old self) }
 
   match command {
     :play(word) => @find_opponent(edit tx, id, word, now)

@@ -40,7 +40,7 @@ fn Lobby.run_in_game(
     own is some(seat) and @has_carried_out(command, seat.match_id, now, old self)
   }
 
-  claim if fails { @has_same_rows(old self) } else { @has_updated_rematches(old self) }
+  claim if fails { @has_changed_nothing(old self) } else { @has_updated_rematches(old self) }
   claim every other: MatchId { own?.match_id == other or @keeps_game(other, old self) }
 
   :playing(seat) = @clients.at(id).activity else fail SeatError.not_playing
@@ -79,7 +79,7 @@ fn Lobby.push(edit self, edit tx: Tx, seat: Seat, bend: Cell, now: MonotonicTime
   proved require not @is_unready(seat)
   claim succeeds == (old self).may_push(seat, bend)
   claim if succeeds { @has_pushed(seat.match_id, bend, now, old self) }
-  claim if fails { @has_same_rows(old self) } else { @has_updated_rematches(old self) }
+  claim if fails { @has_changed_nothing(old self) } else { @has_updated_rematches(old self) }
   claim every other: MatchId { other == seat.match_id or @keeps_game(other, old self) }
 
   // The game is ended only if it's over once that push has been made.
@@ -103,13 +103,13 @@ fn Lobby.push(edit self, edit tx: Tx, seat: Seat, bend: Cell, now: MonotonicTime
 }
 
 fn Lobby.tell_both(edit self, edit tx: Tx, id: MatchId, message: Str) {
-  claim @is_as_it_was(old self)
+  claim @has_changed_only(:news, old self)
 
   for bank in Bank.all { @tell(edit tx, @player(id, bank), message) }
 }
 
 fn Lobby.show_board(edit self, edit tx: Tx, id: MatchId, bank: Bank) {
-  claim @is_as_it_was(old self)
+  claim @has_changed_only(:news, old self)
 
   @tell(edit tx, @player(id, bank), view.screen(@matches.at(id).game, bank))
 }

@@ -10,13 +10,13 @@ pub fn Lobby.has_output(self, id: ClientId) -> Bool { not @clients.at(id).outbox
 
 pub fn Lobby.take_output(edit self, id: ClientId) -> Text {
   claim result == (old @clients).get(id)?.outbox
-  claim @is_as_it_was(old self)
+  claim @has_changed_only(:news, old self)
 
   replace(edit @clients.at_to_edit(id).outbox, "")
 }
 
 pub fn Lobby.tell(edit self, edit tx: Tx, id: ClientId, message: Str) {
-  claim @is_as_it_was(old self)
+  claim @has_changed_only(:news, old self)
 
   @clients.at_to_edit(id).outbox.add("{message}\n")
   tx.wake_all(output_added(id))

@@ -22,7 +22,7 @@ pub fn Lobby.is_computers_turn(self, id: ClientId) -> Bool {
 fn Lobby.start_practice(edit self, edit tx: Tx, id: ClientId, level: Level, bank: Bank) {
   claim succeeds == ((old self).seat_of(id) is none and not (old @practices).has(id))
   claim if succeeds { @has_new_practice(id, level, bank) } else { identical(self, old self) }
-  claim @has_only_practiced(id, old self)
+  claim @has_changed_only(:news_and_practice(id), old self)
 
   if @clients.at(id).activity is :playing(_) or @practices.has(id) {
     fail SeatError.already_playing
@@ -41,8 +41,8 @@ fn Lobby.run_in_practice(edit self, edit tx: Tx, id: ClientId, command: GameComm
     (old @practices).get(id) is some(held) and @has_practiced(id, command, held)
   }
 
-  claim if fails { @has_same_rows(old self) }
-  claim @has_only_practiced(id, old self)
+  claim if fails { @has_changed_nothing(old self) }
+  claim @has_changed_only(:news_and_practice(id), old self)
 
   bank = @practices.at(id).bank
   match command {
@@ -70,7 +70,7 @@ pub fn Lobby.push_for_computer(edit self, edit tx: Tx, id: ClientId, choice: Cho
     identical(self, old self)
   }
 
-  claim @has_only_practiced(id, old self)
+  claim @has_changed_only(:news_and_practice(id), old self)
 
   held = @practices.get(id) else return
   bank = held.bank.opposite()
@@ -86,8 +86,8 @@ fn Lobby.push_in_practice(edit self, edit tx: Tx, id: ClientId, bank: Bank, bend
     (old @practices).get(id) is some(was) and @has_pushed_in_practice(id, bend, was)
   }
 
-  claim if fails { @has_same_rows(old self) }
-  claim @has_only_practiced(id, old self)
+  claim if fails { @has_changed_nothing(old self) }
+  claim @has_changed_only(:news_and_practice(id), old self)
 
   edit held = @practices.at_to_edit(id)
   before = copy held.game.position()
@@ -100,14 +100,14 @@ fn Lobby.push_in_practice(edit self, edit tx: Tx, id: ClientId, bank: Bank, bend
 }
 
 fn Lobby.show_practice(edit self, edit tx: Tx, id: ClientId) {
-  claim @is_as_it_was(old self)
+  claim @has_changed_only(:news, old self)
 
   held = @practices.at(id)
   @tell(edit tx, id, view.screen(held.game, held.bank))
 }
 
 fn Lobby.interrupt_practice(edit self, edit tx: Tx, id: ClientId) {
-  claim not @practices.has(id) and @has_only_practiced(id, old self)
+  claim not @practices.has(id) and @has_changed_only(:news_and_practice(id), old self)
 
   if not @practices.has(id) { return }
 
@@ -116,7 +116,7 @@ fn Lobby.interrupt_practice(edit self, edit tx: Tx, id: ClientId) {
 }
 
 fn Lobby.end_practice(edit self, edit tx: Tx, id: ClientId, message: Str) {
-  claim not @practices.has(id) and @has_only_practiced(id, old self)
+  claim not @practices.has(id) and @has_changed_only(:news_and_practice(id), old self)
 
   @practices.remove(id)
   @tell(edit tx, id, message)
@@ -139,15 +139,6 @@ spec fn Lobby.keeps_practice(self, id: ClientId, was: Lobby) -> Bool {
 
 spec fn Lobby.keeps_other_practices(self, id: ClientId, was: Lobby) -> Bool {
   every other: ClientId { other == id or @keeps_practice(other, was) }
-}
-
-// Whether nothing has changed but that client's practice, and what clients have been told.
-spec fn Lobby.has_only_practiced(self, id: ClientId, was: Lobby) -> Bool {
-  identical(@matches, was.matches)
-    and identical(@waiting, was.waiting)
-    and identical(@rematches, was.rematches)
-    and @keeps_other_practices(id, was)
-    and every client: ClientId { activity(@clients, client) == activity(was.clients, client) }
 }
 
 spec fn Lobby.has_new_practice(self, id: ClientId, level: Level, bank: Bank) -> Bool {

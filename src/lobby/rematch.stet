@@ -46,7 +46,7 @@ fn Lobby.ask_for_rematch(edit self, edit tx: Tx, id: ClientId, now: MonotonicTim
 // A player can ask and withdraw without end, which mustn't fill the other's outbox. If that's far
 // behind, the last request in it stands for this one too.
 fn Lobby.pass_on_request(edit self, edit tx: Tx, id: ClientId) {
-  claim @is_as_it_was(old self)
+  claim @has_changed_only(:news, old self)
 
   edit outbox = @clients.at_to_edit(id).outbox
   if outbox.size > max_backlog and outbox.ends_with("{request_news}\n{request_off}\n") {
@@ -57,7 +57,7 @@ fn Lobby.pass_on_request(edit self, edit tx: Tx, id: ClientId) {
 }
 
 fn Lobby.withdraw_request(edit self, edit tx: Tx, id: ClientId) {
-  claim @is_as_it_was_but_for_rematches(old self) and @has_withdrawn(id, old self)
+  claim @has_changed_only(:news_and_rematches, old self) and @has_withdrawn(id, old self)
 
   if @rematches.get(id)?.has_asked != true { return }
 
@@ -67,7 +67,7 @@ fn Lobby.withdraw_request(edit self, edit tx: Tx, id: ClientId) {
 
 // If the client or its last opponent has asked for a rematch, tells both that the request is off.
 fn Lobby.call_off_request(edit self, edit tx: Tx, id: ClientId) {
-  claim @is_as_it_was(old self)
+  claim @has_changed_only(:news, old self)
 
   own = @rematches.get(id) else return
   if own.has_asked or @rematches.at(own.opponent).has_asked {
@@ -110,7 +110,7 @@ spec fn Lobby.has_taken_request(self, id: ClientId, now: MonotonicTime, was: Lob
     @has_seated(id, own.bank, own.opponent, TurnClock { pace: own.pace, started: now }, was)
       and @has_dropped_rematches(id, own.opponent, was)
   } else {
-    @is_as_it_was_but_for_rematches(was)
+    @has_changed_only(:news_and_rematches, was)
       and @rematches.get(id) == Rematch { ..own, has_asked: true }
       and every other: ClientId {
         other == id or @rematches.get(other) == was.rematches.get(other)
