@@ -119,25 +119,15 @@ fn Lobby.start_match(
 
 // ## Terms for the claims
 
-// Whether the client is playing whoever was waiting on that word, or else is waiting on it, with
-// everyone else as they were. Each player has to get ready if they were practicing.
+// Whether the client is East against whoever was waiting on that word, or else is waiting on it,
+// with its practice and everyone else as they were.
 spec fn Lobby.has_paired(self, id: ClientId, word: Str, now: MonotonicTime, was: Lobby) -> Bool {
-  first = was.waiting.get(word) else id
-  clock = TurnClock { pace: if word == "" { :quick } else { :slow }, started: now }
-  (if first == id {
-    @waiting.get(word) == id and @keeps_practice(id, was)
+  if was.waiting.get(word) is some(first) and first != id {
+    clock = TurnClock { pace: if word == "" { :quick } else { :slow }, started: now }
+    @has_seated(id, :east, first, clock, was)
   } else {
-    @has_new_game(west: first, east: id, clock, Unready {
-      west: was.practices.has(first),
-      east: was.practices.has(id),
-    })
-  })
-    and every other: ClientId {
-      other == id
-        or other == first
-        or (activity(@clients, other) == activity(was.clients, other)
-          and @keeps_practice(other, was))
-    }
+    @waiting.get(word) == id and @keeps_practice(id, was) and @has_moved_only(id, id, was)
+  }
 }
 
 // Whether the two are in a new game, with `id` on that bank and everyone else as they were. Each
@@ -152,10 +142,15 @@ spec fn Lobby.has_seated(
 ) -> Bool {
   (west, east) = if bank is :west { (id, opponent) } else { (opponent, id) }
   unready = Unready { west: was.practices.has(west), east: was.practices.has(east) }
-  @has_new_game(west, east, clock, unready) and every other: ClientId {
-    other == id
-      or other == opponent
-      or (activity(@clients, other) == activity(was.clients, other) and @keeps_practice(other, was))
+  @has_new_game(west, east, clock, unready) and @has_moved_only(id, opponent, was)
+}
+
+// Whether everyone but those two is doing what they were, and has any practice as it was.
+spec fn Lobby.has_moved_only(self, one: ClientId, other: ClientId, was: Lobby) -> Bool {
+  every id: ClientId {
+    id == one
+      or id == other
+      or (activity(@clients, id) == activity(was.clients, id) and @keeps_practice(id, was))
   }
 }
 
