@@ -138,13 +138,8 @@ pub fn Lobby.depart(edit self, edit tx: Tx, id: ClientId, is_shutdown: Bool = fa
   match @clients.at(id).activity {
     :browsing => {}
     :waiting(_) => @stop_waiting(id)
-    :playing(seat) => {
-      if not is_shutdown {
-        @tell_both(edit tx, seat.match_id, view.forfeit(seat.bank, "has left"))
-      }
-
-      @end_match(seat.match_id)
-    }
+    :playing(seat) =>
+      @end_match(edit tx, seat.match_id, if is_shutdown { :shutdown } else { :left(seat.bank) })
   }
 
   if not is_shutdown { @call_off_request(edit tx, id) }

@@ -23,15 +23,15 @@ pub fn Lobby.check_clock(edit self, edit tx: Tx, id: ClientId, now: MonotonicTim
   claim @has_updated_rematches(old self)
 
   // It's the bank to move that loses.
-  claim before Lobby.forfeit(lobby, _, loser, _) {
-    lobby.matches.get(loser.match_id) is some(held) and loser.bank == held.game.turn()
+  claim before Lobby.end_match(lobby, _, ended, ending) {
+    lobby.matches.get(ended) is some(held) and ending == :out_of_time(held.game.turn())
   }
 
   seat = @seat_to_move(id) else return
   match @matches.at_to_edit(seat.match_id).clock.ring(now) {
     none => {}
     some(:warning) => @tell(edit tx, id, "One minute left for your push.")
-    some(:out_of_time) => @forfeit(edit tx, seat, "has run out of time")
+    some(:out_of_time) => @end_match(edit tx, seat.match_id, :out_of_time(seat.bank))
   }
 }
 

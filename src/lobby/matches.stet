@@ -51,7 +51,7 @@ fn Lobby.run_in_game(
     :preview(bend) => @tell(edit tx, id, view.preview(@matches.at(seat.match_id).game, bend))
     :moves => @tell(edit tx, id, view.moves(@matches.at(seat.match_id).game))
     :board => @show_board(edit tx, seat.match_id, seat.bank)
-    :resign => @forfeit(edit tx, seat, "resigns")
+    :resign => @end_match(edit tx, seat.match_id, :resigned(seat.bank))
   }
 }
 
@@ -83,7 +83,7 @@ fn Lobby.push(edit self, edit tx: Tx, seat: Seat, bend: Cell, now: MonotonicTime
   claim every other: MatchId { other == seat.match_id or @keeps_game(other, old self) }
 
   // The game is ended only if it's over once that push has been made.
-  claim before Lobby.end_match(lobby, id) {
+  claim before Lobby.end_match(lobby, _, id, _) {
     lobby.matches.get(id) is some(held)
       and (old @matches).get(id) is some(was)
       and held.game.follows(was.game, bend)
@@ -99,7 +99,7 @@ fn Lobby.push(edit self, edit tx: Tx, seat: Seat, bend: Cell, now: MonotonicTime
 
   @tell_both(edit tx, seat.match_id, view.news(seat.bank, before, push))
   for bank in Bank.all { @show_board(edit tx, seat.match_id, bank) }
-  if is_over { @finish_match(edit tx, seat.match_id) }
+  if is_over { @end_match(edit tx, seat.match_id, :played_out) }
 }
 
 fn Lobby.tell_both(edit self, edit tx: Tx, id: MatchId, message: Str) {
@@ -116,20 +116,34 @@ fn Lobby.show_board(edit self, edit tx: Tx, id: MatchId, bank: Bank) {
 
 // ## The end of a game
 
-fn Lobby.forfeit(edit self, edit tx: Tx, loser: Seat, reason: Str) {
-  claim @has_ended(loser.match_id, old self) and @has_updated_rematches(old self)
+// A bank here is the one that loses.
+type Ending = played_out | resigned(Bank) | out_of_time(Bank) | left(Bank) | shutdown
 
-  @tell_both(edit tx, loser.match_id, view.forfeit(loser.bank, reason))
-  @finish_match(edit tx, loser.match_id)
+// The last board gives the result of a game that's played out, and a shutdown has none.
+fn Ending.announcement(self) -> Text? {
+  match self {
+    :resigned(loser) => view.forfeit(loser, "resigns")
+    :out_of_time(loser) => view.forfeit(loser, "has run out of time")
+    :left(loser) => view.forfeit(loser, "has left")
+    :played_out | :shutdown => none
+  }
 }
 
-fn Lobby.end_match(edit self, id: MatchId) {
+// Every game ends here. Its players are told and freed, and offered a rematch if both are staying.
+fn Lobby.end_match(edit self, edit tx: Tx, id: MatchId, ending: Ending) {
   claim @has_ended(id, old self)
+  claim if ending is :left(_) | :shutdown {
+    identical(@rematches, old @rematches)
+  } else {
+    @has_updated_rematches(old self)
+  }
 
-  (west, east) = (@player(id, :west), @player(id, :east))
+  if ending.announcement() is some(result_line) { @tell_both(edit tx, id, result_line) }
+  (west, east, pace) = (@player(id, :west), @player(id, :east), @matches.at(id).clock.pace)
   @clients.at_to_edit(west).leave_seat()
   @clients.at_to_edit(east).leave_seat()
   @matches.remove(id)
+  if ending is not (:left(_) | :shutdown) { @offer_rematch(edit tx, west, east, pace) }
 }
 
 fn Client.leave_seat(edit self) {

@@ -1,6 +1,7 @@
 // Another game between two people who have just finished one.
 part of lobby
 
+const rematch_offer = "Type rematch to play again, with the banks swapped."
 const request_news = "Your last opponent wants a rematch. Type rematch to accept."
 const request_off = "The request for a rematch is off."
 
@@ -11,15 +12,16 @@ const max_backlog = 64 << 10
 // from the end of their game until either of them leaves or begins another.
 data Rematch { opponent: ClientId, bank: Bank, pace: Pace, has_asked: Bool = false }
 
-// Ends a game that has a result, and whose players are both staying.
-fn Lobby.finish_match(edit self, edit tx: Tx, id: MatchId) {
-  claim @has_ended(id, old self) and @has_updated_rematches(old self)
+// `west` and `east` are the players of a game that has just ended.
+fn Lobby.offer_rematch(edit self, edit tx: Tx, west: ClientId, east: ClientId, pace: Pace) {
+  proved require west != east
+  proved require activity(@clients, west) == :browsing and activity(@clients, east) == :browsing
+  proved require not @rematches.has(west) and not @rematches.has(east)
 
-  @tell_both(edit tx, id, "Type rematch to play again, with the banks swapped.")
-  (west, east, pace) = (@player(id, :west), @player(id, :east), @matches.at(id).clock.pace)
-  @end_match(id)
   @rematches.put(west, Rematch { opponent: east, bank: :east, pace })
   @rematches.put(east, Rematch { opponent: west, bank: :west, pace })
+  @tell(edit tx, west, rematch_offer)
+  @tell(edit tx, east, rematch_offer)
 }
 
 fn Lobby.ask_for_rematch(edit self, edit tx: Tx, id: ClientId, now: MonotonicTime) {
