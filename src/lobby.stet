@@ -142,8 +142,7 @@ pub fn Lobby.depart(edit self, edit tx: Tx, id: ClientId, is_shutdown: Bool = fa
       @end_match(edit tx, seat.match_id, if is_shutdown { :shutdown } else { :left(seat.bank) })
   }
 
-  if not is_shutdown { @call_off_request(edit tx, id) }
-  @drop_rematch(id)
+  @end_rematch(edit tx, id, if is_shutdown { :shutdown } else { :lapsed })
   @practices.remove(id)
   @clients.remove(id)
   unsent

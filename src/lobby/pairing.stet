@@ -18,7 +18,7 @@ fn Lobby.find_opponent(edit self, edit tx: Tx, id: ClientId, word: Str, now: Mon
   if @waiting.get(word) is some(opponent) {
     prove opponent != id and (old @waiting).get(word) == opponent
     clock = TurnClock { pace: turn_clock.pace_for(word), started: now }
-    @pair(edit tx, id, :east, opponent, clock)
+    @pair(edit tx, id, :east, opponent, clock, rematch: :lapsed)
   } else {
     @waiting.put(word, id)
     @clients.at_to_edit(id).activity = :waiting(word)
@@ -41,7 +41,8 @@ fn Lobby.stop_waiting(edit self, id: ClientId) {
 }
 
 // Takes two clients from whatever they're doing into a new game. `id` has just asked for it and
-// gets `bank`, and `opponent` had asked before.
+// gets `bank`, and `opponent` had asked before. `rematch` is what becomes of any that they could
+// ask for.
 fn Lobby.pair(
   edit self,
   edit tx: Tx,
@@ -49,6 +50,7 @@ fn Lobby.pair(
   bank: Bank,
   opponent: ClientId,
   clock: TurnClock,
+  rematch: RematchEnd,
 ) {
   proved require id != opponent
   proved require activity(@clients, id) is some(:browsing | :waiting(_))
@@ -62,12 +64,12 @@ fn Lobby.pair(
   // Even the client who has just asked may not have known that a game would begin.
   (west, east) = if bank is :west { (id, opponent) } else { (opponent, id) }
   unready = Unready { west: @practices.has(west), east: @practices.has(east) }
-  @clear_for_match(edit tx, opponent)
-  @clear_for_match(edit tx, id)
+  @clear_for_match(edit tx, opponent, rematch)
+  @clear_for_match(edit tx, id, rematch)
   @start_match(edit tx, west, east, clock, unready)
 }
 
-fn Lobby.clear_for_match(edit self, edit tx: Tx, id: ClientId) {
+fn Lobby.clear_for_match(edit self, edit tx: Tx, id: ClientId, rematch: RematchEnd) {
   proved require activity(@clients, id) is some(:browsing | :waiting(_))
   claim activity(@clients, id) == :browsing and not @practices.has(id)
   claim @has_dropped_rematches(id, id, old self) and @keeps_other_practices(id, old self)
@@ -75,8 +77,7 @@ fn Lobby.clear_for_match(edit self, edit tx: Tx, id: ClientId) {
     other == id or activity(@clients, other) == activity(old @clients, other)
   }
 
-  @call_off_request(edit tx, id)
-  @drop_rematch(id)
+  @end_rematch(edit tx, id, rematch)
   @stop_waiting(id)
   @interrupt_practice(edit tx, id)
 }

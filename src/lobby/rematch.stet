@@ -34,8 +34,8 @@ fn Lobby.ask_for_rematch(edit self, edit tx: Tx, id: ClientId, now: MonotonicTim
   if @clients.at(id).activity is :playing(_) { fail SeatError.already_playing }
   own = @rematches.get(id) else fail SeatError.no_rematch
   if @rematches.at(own.opponent).has_asked {
-    @drop_rematch(id)  // The request is met, so nobody is to be told that it's off.
-    return @pair(edit tx, id, own.bank, own.opponent, TurnClock { pace: own.pace, started: now })
+    clock = TurnClock { pace: own.pace, started: now }
+    return @pair(edit tx, id, own.bank, own.opponent, clock, rematch: :accepted)
   }
 
   @tell(edit tx, id, "Rematch asked for.")
@@ -61,28 +61,35 @@ fn Lobby.pass_on_request(edit self, edit tx: Tx, id: ClientId) {
 fn Lobby.withdraw_request(edit self, edit tx: Tx, id: ClientId) {
   claim @has_changed_only(:news_and_rematches, old self) and @has_withdrawn(id, old self)
 
-  if @rematches.get(id)?.has_asked != true { return }
+  own = @rematches.get(id) else return
+  if not own.has_asked { return }
 
-  @call_off_request(edit tx, id)
+  @tell_request_is_off(edit tx, id, own.opponent)
   @rematches.at_to_edit(id).has_asked = false
 }
 
-// If the client or its last opponent has asked for a rematch, tells both that the request is off.
-fn Lobby.call_off_request(edit self, edit tx: Tx, id: ClientId) {
-  claim @has_changed_only(:news, old self)
+// A rematch lapses when either player leaves, or begins another game against a person.
+type RematchEnd = accepted | lapsed | shutdown
+
+// Takes away any rematch that the client and its last opponent could ask for. If it has lapsed
+// after one of them asked, both are told.
+fn Lobby.end_rematch(edit self, edit tx: Tx, id: ClientId, reason: RematchEnd) {
+  claim @has_changed_only(:news_and_rematches, old self)
+    and @has_dropped_rematches(id, id, old self)
 
   own = @rematches.get(id) else return
-  if own.has_asked or @rematches.at(own.opponent).has_asked {
-    for player in [id, own.opponent] { @tell(edit tx, player, request_off) }
+  if reason is :lapsed and (own.has_asked or @rematches.at(own.opponent).has_asked) {
+    @tell_request_is_off(edit tx, id, own.opponent)
   }
-}
 
-fn Lobby.drop_rematch(edit self, id: ClientId) {
-  claim @has_dropped_rematches(id, id, old self)
-
-  own = @rematches.get(id) else return
   @rematches.remove(own.opponent)
   @rematches.remove(id)
+}
+
+fn Lobby.tell_request_is_off(edit self, edit tx: Tx, id: ClientId, opponent: ClientId) {
+  claim @has_changed_only(:news, old self)
+
+  for player in [id, opponent] { @tell(edit tx, player, request_off) }
 }
 
 // ## Terms for the claims
