@@ -28,9 +28,6 @@ type MatchId = distinct Int
 // Practice isn't one of these, since it goes on beside browsing or waiting.
 type Activity = browsing | waiting(word: Text) | playing(Seat)
 
-// An outbox needs no limit. It's emptied before each of its client's commands, and an opponent can
-// only add a few messages to it before it's that client's turn. Requests for a rematch are the
-// exception, which `pass_on_request` deals with.
 data Client { activity: Activity = :browsing, outbox: Text = "", games_ended: Int = 0 }
 
 pub type Lobby {

@@ -1,6 +1,12 @@
-// What each client has yet to be sent. Only its own task sends that, so nobody waits for a slow
-// one.
+// What each client has yet to be sent. Only its own task sends that, so a slow one holds up nobody.
+//
+// Three things keep an outbox small. It's emptied before each of its client's commands. In a game,
+// the opponent can add only a few messages before it's that client's turn. And news that another
+// client can repeat without end, such as a request for a rematch, goes through `tell_again`.
 part of lobby
+
+// How much unsent news a client may have before repeated messages are merged.
+const max_backlog = 64 << 10
 
 const any_output_added = tasks.Notify.new()
 
@@ -20,4 +26,17 @@ pub fn Lobby.tell(edit self, edit tx: Tx, id: ClientId, message: Str) {
 
   @clients.at_to_edit(id).outbox.add("{message}\n")
   tx.wake_all(output_added(id))
+}
+
+// Tells the client something that it may have been told before, and then had retracted. If it's far
+// behind and has yet to be sent either, the retraction is dropped, and the last message stands.
+fn Lobby.tell_again(edit self, edit tx: Tx, id: ClientId, message: Str, retraction: Str) {
+  claim @has_changed_only(:news, old self)
+
+  edit outbox = @clients.at_to_edit(id).outbox
+  if outbox.size > max_backlog and outbox.ends_with("{message}\n{retraction}\n") {
+    outbox.truncate(outbox.size - "{retraction}\n".size)
+  } else {
+    @tell(edit tx, id, message)
+  }
 }

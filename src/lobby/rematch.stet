@@ -5,9 +5,6 @@ const rematch_offer = "Type rematch to play again, with the banks swapped."
 const request_news = "Your last opponent wants a rematch. Type rematch to accept."
 const request_off = "The request for a rematch is off."
 
-// How much unsent news a client may have before repeated requests are merged.
-const max_backlog = 64 << 10
-
 // The game that a client can ask for, in which it would have `bank`. Both players have one of these
 // from the end of their game until either of them leaves or begins another.
 data Rematch { opponent: ClientId, bank: Bank, pace: Pace, has_asked: Bool = false }
@@ -41,20 +38,7 @@ fn Lobby.ask_for_rematch(edit self, edit tx: Tx, id: ClientId, now: MonotonicTim
   @tell(edit tx, id, "Rematch asked for.")
   if not own.has_asked {
     @rematches.at_to_edit(id).has_asked = true
-    @pass_on_request(edit tx, own.opponent)
-  }
-}
-
-// A player can ask and withdraw without end, which mustn't fill the other's outbox. If that's far
-// behind, the last request in it stands for this one too.
-fn Lobby.pass_on_request(edit self, edit tx: Tx, id: ClientId) {
-  claim @has_changed_only(:news, old self)
-
-  edit outbox = @clients.at_to_edit(id).outbox
-  if outbox.size > max_backlog and outbox.ends_with("{request_news}\n{request_off}\n") {
-    outbox.truncate(outbox.size - "{request_off}\n".size)
-  } else {
-    @tell(edit tx, id, request_news)
+    @tell_again(edit tx, own.opponent, request_news, retraction: request_off)
   }
 }
 
