@@ -28,7 +28,11 @@ type MatchId = distinct Int
 // Practice isn't one of these, since it goes on beside browsing or waiting.
 type Activity = browsing | waiting(word: Text) | playing(Seat)
 
-data Client { activity: Activity = :browsing, outbox: Text = "", games_ended: Int = 0 }
+data Client {
+  activity: Activity = :browsing,
+  outbox: Text = "",
+  last_game_ended: MonotonicTime? = none,
+}
 
 pub type Lobby {
   clients: Table<ClientId, Client> = Table(),
@@ -107,7 +111,13 @@ pub fn Lobby.arrive(edit self, edit tx: Tx) -> ClientId {
 
 // Returns what the client had yet to be sent. This is safe to repeat, as a cleanup has to be. A
 // shutdown ends connections one at a time, and the player whose connection is first hasn't lost.
-pub fn Lobby.depart(edit self, edit tx: Tx, id: ClientId, is_shutdown: Bool = false) -> Text {
+pub fn Lobby.depart(
+  edit self,
+  edit tx: Tx,
+  id: ClientId,
+  now: MonotonicTime,
+  is_shutdown: Bool = false,
+) -> Text {
   claim result == ((old @clients).get(id)?.outbox else "")
 
   // The client is gone. So is its game, and no other.
@@ -135,8 +145,10 @@ pub fn Lobby.depart(edit self, edit tx: Tx, id: ClientId, is_shutdown: Bool = fa
   match @clients.at(id).activity {
     :browsing => {}
     :waiting(_) => @stop_waiting(id)
-    :playing(seat) =>
-      @end_match(edit tx, seat.match_id, if is_shutdown { :shutdown } else { :left(seat.bank) })
+    :playing(seat) => {
+      ending: Ending = if is_shutdown { :shutdown } else { :left(seat.bank) }
+      @end_match(edit tx, seat.match_id, ending, now)
+    }
   }
 
   @end_rematch(edit tx, id, if is_shutdown { :shutdown } else { :lapsed })
@@ -144,12 +156,6 @@ pub fn Lobby.depart(edit self, edit tx: Tx, id: ClientId, is_shutdown: Bool = fa
   @clients.remove(id)
   unsent
 }
-
-// Whether the client is playing a person or waiting for one, and so has a reason to be silent.
-pub fn Lobby.is_seated(self, id: ClientId) -> Bool { @clients.at(id).activity is not :browsing }
-
-// How many games against a person the client has been in that are now over.
-pub fn Lobby.games_ended(self, id: ClientId) -> Int { @clients.at(id).games_ended }
 
 // ## Terms for the claims
 

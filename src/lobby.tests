@@ -61,7 +61,7 @@ fn Party.take_step(edit self, person: Person, step: Step) {
     :reconnect | :shut_out => {
       // A cleanup may run again, and then has nothing left to hand over.
       for unsent in [copy @lobby.clients.at(id).outbox, ""] {
-        expect @lobby.depart(edit tx, id, is_shutdown: step is :shut_out) == unsent
+        expect @lobby.depart(edit tx, id, @now, is_shutdown: step is :shut_out) == unsent
       }
 
       @ids[Int(person)] = @lobby.arrive(edit tx)
@@ -135,7 +135,7 @@ test "nobody is left in a game alone, and nothing is kept once all have gone" (
   }
 
   edit lobby = party.lobby
-  for id in party.ids { _ = lobby.depart(edit tx, id) }
+  for id in party.ids { _ = lobby.depart(edit tx, id, party.now) }
   expect lobby.clients.is_empty() and lobby.waiting.is_empty() and lobby.matches.is_empty()
   expect lobby.practices.is_empty() and lobby.rematches.is_empty()
 }

@@ -14,8 +14,6 @@ import ./protocol { Command }
 import ./refusals { SeatError }
 import ./river { CannotPush }
 
-const browsing_timeout = 30m
-
 // How soon the computer notices a shutdown while it's thinking.
 const shutdown_check_interval = 100ms
 
@@ -36,8 +34,8 @@ pub shared port Searches = semaphore.Semaphore
 unique type Presence { id: ClientId } cleanup depart(id)
 
 fn depart(id: ClientId) -> Text {
-  is_shutdown = listener.is_stopping()
-  shared_state.change(SharedLobby, (state, tx) => state.depart(edit tx, id, is_shutdown))
+  (now, is_shutdown) = (Clock.monotonic(), listener.is_stopping())
+  shared_state.change(SharedLobby, (state, tx) => state.depart(edit tx, id, now, is_shutdown))
 }
 
 pub fn handle_connection(edit connection: listener.Connection) {
@@ -79,10 +77,11 @@ fn answer_lines(edit connection: listener.Connection, id: ClientId) -> Text {
       continue
     }
 
+    silent_since = Clock.monotonic()
     line = if has_sent_command {
-      read_line(edit connection, id)
+      read_line(edit connection, id, silent_since)
     } else {
-      read_newcomers_line(edit connection)
+      read_newcomers_line(edit connection, id, silent_since)
     }
 
     typed = line.typed() else {
@@ -177,8 +176,11 @@ fn send_output(edit connection: listener.Connection, id: ClientId) {
 
 // Until its first command, a client has no news and no game to lose. Its unfinished line stays in
 // the connection's buffer, so that a full listener sees it as silent, and can evict it.
-fn read_newcomers_line(edit connection: listener.Connection) -> Line {
-  deadline = Clock.monotonic() + browsing_timeout
+fn read_newcomers_line(
+  edit connection: listener.Connection,
+  id: ClientId,
+  silent_since: MonotonicTime,
+) -> Line {
   connection.mark_idle()
   loop {
     var line = lines.new()
@@ -189,45 +191,40 @@ fn read_newcomers_line(edit connection: listener.Connection) -> Line {
       return line
     }
 
-    connection.idle_timeout = deadline - Clock.monotonic()
+    connection.idle_timeout = time_to_wait(id, silent_since)
     connection.fill_buffer()
   }
 }
 
-// Passes on the client's news until a whole line has come, and fails if it stays silent for too
-// long. Bytes are taken as they come, so the listener has no unfinished request to time or evict.
-fn read_line(edit connection: listener.Connection, id: ClientId) -> Line {
+// Passes on the client's news until a whole line has come. Bytes are taken as they come, so the
+// listener has no unfinished request to time or evict.
+fn read_line(
+  edit connection: listener.Connection,
+  id: ClientId,
+  silent_since: MonotonicTime,
+) -> Line {
   connection.idle_timeout = forever
-  var line = lines.new(), silent_since = Clock.monotonic(), games_before = games_ended(id)
+  var line = lines.new()
   loop {
-    // A whole game may have gone by since the last look.
-    (is_seated, games) =
-      shared_state.read(SharedLobby, state => (state.is_seated(id), state.games_ended(id)))
-    if games > games_before { (silent_since, games_before) = (Clock.monotonic(), games) }
-
-    // A client with a seat isn't dropped for silence. TCP keepalive drops a dead one.
-    time_left = if is_seated {
-      forever
-    } else {
-      browsing_timeout - (Clock.monotonic() - silent_since)
-    }
-
-    if time_left <= 0s { fail listener.EndReason.idle }
-
+    timeout = time_to_wait(id, silent_since)
     connection.mark_idle()
-    event = connection.wait_for_input_or(lobby.output_added(id), time_left, () => has_output(id))
+    event = connection.wait_for_input_or(lobby.output_added(id), timeout, () => has_output(id))
     if event is :input { consume(edit connection, line.add(connection.buffered())) }
     if line.is_finished { return line }
     send_output(edit connection, id)
   }
 }
 
+// How long to wait for the rest of a line. Fails if the client has been silent for too long.
+fn time_to_wait(id: ClientId, silent_since: MonotonicTime) -> Duration {
+  now = Clock.monotonic()
+  left = shared_state.read(SharedLobby, state => state.silence_left(id, silent_since, now))
+  if left <= 0s { fail listener.EndReason.idle }
+  left
+}
+
 // Unlike `skip`, a read lets other tasks run, so a flood can't hold up anyone's news or clock.
 fn consume(edit connection: listener.Connection, size: Size) { _ = connection.read_exact(size) }
-
-fn games_ended(id: ClientId) -> Int {
-  shared_state.read(SharedLobby, state => state.games_ended(id))
-}
 
 fn has_output(id: ClientId) -> Bool {
   shared_state.read(SharedLobby, state => state.has_output(id))

@@ -1,5 +1,7 @@
-// When a client's time is up.
+// When a client's time is up, for a push or for staying silent.
 part of lobby
+
+// ## The time for a push
 
 const any_turn_started = tasks.Notify.new()
 
@@ -23,7 +25,7 @@ pub fn Lobby.check_clock(edit self, edit tx: Tx, id: ClientId, now: MonotonicTim
   claim @has_updated_rematches(old self)
 
   // It's the bank to move that loses.
-  claim before Lobby.end_match(lobby, _, ended, ending) {
+  claim before Lobby.end_match(lobby, _, ended, ending, _) {
     lobby.matches.get(ended) is some(held) and ending == :out_of_time(held.game.turn())
   }
 
@@ -31,7 +33,7 @@ pub fn Lobby.check_clock(edit self, edit tx: Tx, id: ClientId, now: MonotonicTim
   match @matches.at_to_edit(seat.match_id).clock.ring(now) {
     none => {}
     some(:warning) => @tell(edit tx, id, "One minute left for your push.")
-    some(:out_of_time) => @end_match(edit tx, seat.match_id, :out_of_time(seat.bank))
+    some(:out_of_time) => @end_match(edit tx, seat.match_id, :out_of_time(seat.bank), now)
   }
 }
 
@@ -45,6 +47,23 @@ pub fn Lobby.time_to_alarm(self, id: ClientId, now: MonotonicTime) -> Duration {
 fn Lobby.seat_to_move(self, id: ClientId) -> Seat? {
   :playing(seat) = @clients.at(id).activity else return none
   if @matches.at(seat.match_id).game.turn() == seat.bank { seat } else { none }
+}
+
+// ## Silence
+
+const max_silence = 30m
+
+// How much longer a client may go without finishing a line, if it hasn't since `last_line`. There's
+// no limit while it's playing a person or waiting for one, and TCP keepalive drops a dead one.
+pub fn Lobby.silence_left(
+  self,
+  id: ClientId,
+  last_line: MonotonicTime,
+  now: MonotonicTime,
+) -> Duration {
+  client = @clients.at(id)
+  if client.activity is not :browsing { return forever }
+  max_silence - (now - max(last_line, client.last_game_ended else last_line))
 }
 
 // ## Terms for the claims

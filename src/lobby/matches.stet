@@ -51,7 +51,7 @@ fn Lobby.run_in_game(
     :preview(bend) => @tell(edit tx, id, view.preview(@matches.at(seat.match_id).game, bend))
     :moves => @tell(edit tx, id, view.moves(@matches.at(seat.match_id).game))
     :board => @show_board(edit tx, seat.match_id, seat.bank)
-    :resign => @end_match(edit tx, seat.match_id, :resigned(seat.bank))
+    :resign => @end_match(edit tx, seat.match_id, :resigned(seat.bank), now)
   }
 }
 
@@ -83,7 +83,7 @@ fn Lobby.push(edit self, edit tx: Tx, seat: Seat, bend: Cell, now: MonotonicTime
   claim every other: MatchId { other == seat.match_id or @keeps_game(other, old self) }
 
   // The game is ended only if it's over once that push has been made.
-  claim before Lobby.end_match(lobby, _, id, _) {
+  claim before Lobby.end_match(lobby, _, id, _, _) {
     lobby.matches.get(id) is some(held)
       and (old @matches).get(id) is some(was)
       and held.game.follows(was.game, bend)
@@ -99,7 +99,7 @@ fn Lobby.push(edit self, edit tx: Tx, seat: Seat, bend: Cell, now: MonotonicTime
 
   @tell_both(edit tx, seat.match_id, view.news(seat.bank, before, push))
   for bank in Bank.all { @show_board(edit tx, seat.match_id, bank) }
-  if is_over { @end_match(edit tx, seat.match_id, :played_out) }
+  if is_over { @end_match(edit tx, seat.match_id, :played_out, now) }
 }
 
 fn Lobby.tell_both(edit self, edit tx: Tx, id: MatchId, message: Str) {
@@ -130,7 +130,7 @@ fn Ending.announcement(self) -> Text? {
 }
 
 // Every game ends here. Its players are told and freed, and offered a rematch if both are staying.
-fn Lobby.end_match(edit self, edit tx: Tx, id: MatchId, ending: Ending) {
+fn Lobby.end_match(edit self, edit tx: Tx, id: MatchId, ending: Ending, now: MonotonicTime) {
   claim @has_ended(id, old self)
   claim if ending is :left(_) | :shutdown {
     identical(@rematches, old @rematches)
@@ -140,15 +140,15 @@ fn Lobby.end_match(edit self, edit tx: Tx, id: MatchId, ending: Ending) {
 
   if ending.announcement() is some(result_line) { @tell_both(edit tx, id, result_line) }
   (west, east, pace) = (@player(id, :west), @player(id, :east), @matches.at(id).clock.pace)
-  @clients.at_to_edit(west).leave_seat()
-  @clients.at_to_edit(east).leave_seat()
+  @clients.at_to_edit(west).leave_seat(now)
+  @clients.at_to_edit(east).leave_seat(now)
   @matches.remove(id)
   if ending is not (:left(_) | :shutdown) { @offer_rematch(edit tx, west, east, pace) }
 }
 
-fn Client.leave_seat(edit self) {
+fn Client.leave_seat(edit self, now: MonotonicTime) {
   @activity = :browsing
-  @games_ended += 1
+  @last_game_ended = now
 }
 
 // ## Terms for the claims

@@ -12,18 +12,18 @@ import /test/support/sample_games
 
 with scenarios
 
-test "only a client without a seat is dropped for silence" {
+test "only a client that's neither playing nor waiting is dropped for silence" {
   with_server(() => {
     start_game("ann", "bob", "play otter\n")
     connect(["cy", "di"])
     expect send("cy", "play\n") == waiting
     wait(2h, jumps: 10)
-    for seated in ["ann", "bob", "cy"] { expect receive(seated) == "" }
+    for client in ["ann", "bob", "cy"] { expect receive(client) == "" }
     expect receive("di") == dropped
   })
 }
 
-test "a client without a seat is dropped 30 minutes after its last line" {
+test "a browsing client is dropped 30 minutes after its last line" {
   with_server(() => {
     connect(["ann"])
     if each(none, some("help\n"), some("\n")) is some(line) {
