@@ -15,7 +15,7 @@ import ./computer { Choice, Level }
 import ./game { Game }
 import ./hex { Cell }
 import ./manual
-import ./protocol { Command, GameCommand }
+import ./protocol { GameCommand, LobbyCommand }
 import ./refusals { SeatError }
 import ./turn_clock { Pace, TurnClock }
 import ./view

@@ -73,12 +73,12 @@ fn Party.take_step(edit self, person: Person, step: Step) {
 fn Party.take_news(edit self) -> List<Text> { @ids.map(id => @lobby.take_output(id)) }
 
 // A refused command's edits are dropped, as `shared_state.change` drops them.
-fn Party.attempt(edit self, id: ClientId, command: Command) {
+fn Party.attempt(edit self, id: ClientId, command: LobbyCommand) {
   @lobby = @lobby_after(id, command) else return
 }
 
 // This is none if the command would be refused.
-fn Party.lobby_after(self, id: ClientId, command: Command) -> Lobby? {
+fn Party.lobby_after(self, id: ClientId, command: LobbyCommand) -> Lobby? {
   var draft = copy @lobby, tx = Tx.for_test()
   draft.run(edit tx, id, command, @now) catch _ { return none }
   draft
@@ -90,7 +90,7 @@ fn Lobby.seat(self, id: ClientId) -> Seat? {
 
 fn Lobby.game(self, seat: Seat) -> read Game { @matches.at(seat.match_id).game }
 
-fn first_legal_push(game: Game) -> Command { :in_game(:push(game.legal_pushes()[0].bend)) }
+fn first_legal_push(game: Game) -> LobbyCommand { :in_game(:push(game.legal_pushes()[0].bend)) }
 
 // ## What the lobby keeps
 

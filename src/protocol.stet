@@ -4,16 +4,17 @@ import ./banks { Bank }
 import ./computer { Level }
 import ./hex { Cell }
 
-pub type Command =
+// The client's own task deals with a hint, which takes thought, and with leaving.
+pub type Command = in_lobby(LobbyCommand) | hint | quit
+
+pub type LobbyCommand =
   | play(word: Text)  // The word is empty for a game with anyone.
   | practice(level: Level, bank: Bank)
   | rematch
   | in_game(GameCommand)
-  | hint
   | ready
   | rules
   | help
-  | quit
 
 pub type GameCommand = push(Cell) | preview(Cell) | moves | board | resign
 
@@ -25,6 +26,14 @@ pub fn parse(line: [u8]) -> Command {
   key = unicode.name_key(text)
   words = unicode.words(key)
   match words {
+    ["hint"] => :hint
+    ["quit"] => :quit
+    else => :in_lobby(parse_lobby_command(words))
+  }
+}
+
+fn parse_lobby_command(words: [Str]) -> LobbyCommand {
+  match words {
     ["play"] => :play("")
     ["play", word] => :play(word)
     ["practice", ..] => parse_practice(words[1..])
@@ -34,18 +43,16 @@ pub fn parse(line: [u8]) -> Command {
     ["moves"] => :in_game(:moves)
     ["board"] => :in_game(:board)
     ["resign"] => :in_game(:resign)
-    ["hint"] => :hint
     ["ready"] => :ready
     ["rules"] => :rules
     ["help"] => :help
-    ["quit"] => :quit
     [word] if hex.parse_cell(word) is some(cell) => :in_game(:push(cell))
     else => fail ParseError.unknown_command
   }
 }
 
 // There may be a level and a bank, in either order.
-fn parse_practice(choices: [Str]) -> Command {
+fn parse_practice(choices: [Str]) -> LobbyCommand {
   var level: Level? = none, bank: Bank? = none
   for word in choices {
     if level is none and Level.from_name(word) is some(named) {
@@ -62,13 +69,13 @@ fn parse_practice(choices: [Str]) -> Command {
 
 fn parse_cell(name: Str) -> Cell { hex.parse_cell(name) else fail ParseError.no_such_cell }
 
-expect parse("  PLAY  Otter ") == :play("otter")
+expect parse("  PLAY  Otter ") == :in_lobby(:play("otter"))
 expect parse("play résumé") != parse("play resume")
-expect parse("practice") == :practice(:medium, :west)
-expect parse("practice east") == :practice(:medium, :east)
-expect parse("practice easy") == :practice(:easy, :west)
-expect parse("PRACTICE East  hard") == :practice(:hard, :east)
-expect parse("practice hard east") == :practice(:hard, :east)
+expect parse("practice") == :in_lobby(:practice(:medium, :west))
+expect parse("practice east") == :in_lobby(:practice(:medium, :east))
+expect parse("practice easy") == :in_lobby(:practice(:easy, :west))
+expect parse("PRACTICE East  hard") == :in_lobby(:practice(:hard, :east))
+expect parse("practice hard east") == :in_lobby(:practice(:hard, :east))
 expect parse("practice easy easy") fails :unknown_command
 expect parse("practice west east") fails :unknown_command
 expect parse("practice easy west now") fails :unknown_command

@@ -10,7 +10,7 @@ import ./computer { Choice, Level }
 import ./game { Illegal }
 import ./lines { Line }
 import ./lobby { ClientId, SharedLobby }
-import ./protocol { Command }
+import ./protocol { LobbyCommand }
 import ./refusals { SeatError }
 import ./river { CannotPush }
 
@@ -99,13 +99,16 @@ fn answer_lines(edit connection: listener.Connection, id: ClientId) -> Text {
       return "Goodbye. Connect again, and begin with play, rules or help.\n"
     }
 
-    if command is :quit { return "Goodbye.\n" }
     has_sent_command = true
-    if command is :hint { give_hint(edit connection, id) } else { run(id, command) }
+    match command {
+      :in_lobby(lobby_command) => run(id, lobby_command)
+      :hint => give_hint(edit connection, id)
+      :quit => return "Goodbye.\n"
+    }
   }
 }
 
-fn run(id: ClientId, command: Command) {
+fn run(id: ClientId, command: LobbyCommand) {
   now = Clock.monotonic()
   shared_state.change(SharedLobby, (state, tx) => state.run(edit tx, id, command, now)) catch e {
     refuse(id, match e {
@@ -124,7 +127,10 @@ fn push_for_computer(edit connection: listener.Connection, id: ClientId) {
 fn give_hint(edit connection: listener.Connection, id: ClientId) {
   match think(edit connection, id, level: :hard) {
     some(choice) => tell(id, "Hint: push {choice.bend}.")
-    none => run(id, :hint)  // The lobby says why there's none.
+    none => {
+      error = shared_state.read(SharedLobby, state => state.why_no_hint(id))
+      refuse(id, refusals.for_seat(error))
+    }
   }
 }
 

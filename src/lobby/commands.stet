@@ -2,7 +2,7 @@
 part of lobby
 
 // If this fails, the command is refused, and `shared_state.change` drops its edits.
-pub fn Lobby.run(edit self, edit tx: Tx, id: ClientId, command: Command, now: MonotonicTime) {
+pub fn Lobby.run(edit self, edit tx: Tx, id: ClientId, command: LobbyCommand, now: MonotonicTime) {
   // **Own game.** A client can't change or end a game that it isn't playing in.
   claim every match_id: MatchId {
     if old @matches.has(match_id) and not (old self).has_seat_in(id, match_id) {
@@ -57,7 +57,7 @@ pub fn Lobby.run(edit self, edit tx: Tx, id: ClientId, command: Command, now: Mo
       and (fails or @has_new_practice(id, level, bank))
   }
 
-  // Only a push, a resignation or an opponent changes its practice. A hint doesn't.
+  // Only a push, a resignation or an opponent changes its practice.
   claim if succeeds and practice is some(held) {
     if command is :in_game(asked) {
       @has_practiced(id, asked, held)
@@ -105,10 +105,8 @@ pub fn Lobby.run(edit self, edit tx: Tx, id: ClientId, command: Command, now: Mo
     :rematch => @ask_for_rematch(edit tx, id, now)
     :in_game(game_command) if @practices.has(id) => @run_in_practice(edit tx, id, game_command)
     :in_game(game_command) => @run_in_game(edit tx, id, game_command, now)
-    :hint => @allow_hint(id)
     :ready => @get_ready(edit tx, id)
     :rules => @tell(edit tx, id, manual.rules)
     :help => @tell(edit tx, id, manual.help)
-    :quit => {}  // The client's task says goodbye, after `depart`.
   }
 }

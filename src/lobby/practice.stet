@@ -19,6 +19,11 @@ pub fn Lobby.is_computers_turn(self, id: ClientId) -> Bool {
   @practices.get(id) is some(held) and held.game.turn() != held.bank
 }
 
+// Why a client that isn't practicing can't have a hint.
+pub fn Lobby.why_no_hint(self, id: ClientId) -> SeatError {
+  if @clients.at(id).activity is :playing(_) { :not_practice } else { :not_playing }
+}
+
 fn Lobby.start_practice(edit self, edit tx: Tx, id: ClientId, level: Level, bank: Bank) {
   claim succeeds == ((old self).seat_of(id) is none and not (old @practices).has(id))
   claim if succeeds { @has_new_practice(id, level, bank) } else { identical(self, old self) }
@@ -52,12 +57,6 @@ fn Lobby.run_in_practice(edit self, edit tx: Tx, id: ClientId, command: GameComm
     :board => @show_practice(edit tx, id)
     :resign => @end_practice(edit tx, id, view.forfeit(bank, "resigns"))
   }
-}
-
-// The lobby only refuses hints. The client's task thinks of one, and gives it.
-fn Lobby.allow_hint(self, id: ClientId) {
-  if @clients.at(id).activity is :playing(_) { fail SeatError.not_practice }
-  if not @practices.has(id) { fail SeatError.not_playing }
 }
 
 // Does nothing unless the choice is for the client's practice as it is now, and so the computer's
