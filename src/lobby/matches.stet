@@ -140,10 +140,17 @@ fn Lobby.end_match(edit self, edit tx: Tx, id: MatchId, ending: Ending, now: Mon
 
   if ending.announcement() is some(result_line) { @tell_both(edit tx, id, result_line) }
   (west, east, pace) = (@player(id, :west), @player(id, :east), @matches.at(id).clock.pace)
+  @remove_match(id, now)
+  if ending is not (:left(_) | :shutdown) { @offer_rematch(edit tx, west, east, pace) }
+}
+
+fn Lobby.remove_match(edit self, id: MatchId, now: MonotonicTime) {
+  claim @has_ended(id, old self)
+
+  (west, east) = (@player(id, :west), @player(id, :east))
   @clients.at_to_edit(west).leave_seat(now)
   @clients.at_to_edit(east).leave_seat(now)
   @matches.remove(id)
-  if ending is not (:left(_) | :shutdown) { @offer_rematch(edit tx, west, east, pace) }
 }
 
 fn Client.leave_seat(edit self, now: MonotonicTime) {

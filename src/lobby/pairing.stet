@@ -35,6 +35,12 @@ fn Lobby.stop_waiting(edit self, id: ClientId) {
       == if (old @waiting).get(word) == id { none } else { (old @waiting).get(word) }
   }
 
+  claim every client: ClientId {
+    before = activity(old @clients, client)
+    has_stopped = client == id and before is some(:waiting(_))
+    activity(@clients, client) == if has_stopped { some(Activity.browsing) } else { before }
+  }
+
   :waiting(word) = @clients.at(id).activity else return
   @waiting.remove(word)
   @clients.at_to_edit(id).activity = :browsing

@@ -14,6 +14,10 @@ fn Lobby.offer_rematch(edit self, edit tx: Tx, west: ClientId, east: ClientId, p
   proved require west != east
   proved require activity(@clients, west) == :browsing and activity(@clients, east) == :browsing
   proved require not @rematches.has(west) and not @rematches.has(east)
+  claim @has_changed_only(:news_and_rematches, old self)
+  claim every id: ClientId {
+    id == west or id == east or @rematches.get(id) == (old @rematches).get(id)
+  }
 
   @rematches.put(west, Rematch { opponent: east, bank: :east, pace })
   @rematches.put(east, Rematch { opponent: west, bank: :west, pace })
