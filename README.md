@@ -1,11 +1,21 @@
 # Oxbow
 
-A board game for two, about pushing a river's bends outward until they pinch off into lakes. This is its server.
+Oxbow is a board game for two, in which you push a river's bends outward until they pinch off and leave lakes on your land. This is its server. Players reach it with any line-by-line client, such as nc or telnet, and play each other or the computer.
+
+## A first game
+Build the server and start it. It runs until you stop it.
 
     stet build
     tmp/main --listen 127.0.0.1:9000
 
-Each player connects with a line-by-line client, such as nc or telnet, and types `play`. The first to ask is West. If West types `l4`, East `m5` and West `s9`, East has cut off the wrong loop:
+Each of the two players then connects from another terminal, and types `play`.
+
+    nc 127.0.0.1 9000
+    play
+
+The first to ask is West, and the second is East. To play alone, type `practice` instead.
+
+On your turn, the server shows the board and lists the bends that you can push. Type a bend's name, which is its column and its row. If West types `l4`, East `m5` and West `s9`, both players see the board below. East has cut off the wrong loop, and given West a lake.
 
         a b c d e f g h i j k l m n o p q r s t u v w x y
      1              .   .   .  ~~~  +   +   +               1   source at m1
@@ -55,85 +65,49 @@ Pushing into your opponent's land wins a little at once. But a loop that's cut o
 
 A command that isn't allowed gets one line that begins with `Refused:`. So does a line of more than 256 bytes, though before your first command it closes the connection. You can take your time over a line, but it counts as silence until it's finished. Backspace works, and telnet's own commands are ignored.
 
-Unless you're playing a person or waiting for one, you're disconnected after 30 silent minutes. Leaving or losing your connection forfeits the game. Games are kept in memory, and end if the server stops.
+Unless you're playing a person or waiting for one, you're disconnected after 30 silent minutes, even if you're practicing or have asked for a rematch. Leaving or losing your connection forfeits the game. Games are kept in memory, and end if the server stops.
 
 ## Rematches
-After a game against a person, either of you can type `rematch`, and the other is told. Once you both have, a new game begins from the usual opening. Each of you has the other bank, and the same time for each push as before.
+After a game against a person, you can each type `play` to find another opponent. Or either of you can type `rematch`, and the other is told. Once you both have, a new game begins from the usual opening. Each of you has the other bank, and the same time for each push as before.
 
-A request has no time limit, and you can practice meanwhile. It isn't a place in line, so it doesn't stop you from being disconnected after 30 silent minutes. Typing `play` withdraws your request, and either of you can then ask anew. To wait for someone else as well, type `play` first and then `rematch`.
+A request has no time limit, and you can practice meanwhile. Typing `play` withdraws your request, and either of you can then ask anew. To wait for someone else as well, type `play` first and then `rematch`.
 
 There's no rematch to be had once either of you has left, or has begun another game against a person. When a request is withdrawn or lapses, you're both told that it's off.
 
 ## Practice
-`practice` can be followed by a level (`easy`, `medium` or `hard`) and a bank (`west` or `east`), in either order. The defaults are medium and West. There's no time limit, but unless you're waiting for a person too, you're disconnected after 30 silent minutes.
+`practice` can be followed by a level (`easy`, `medium` or `hard`) and a bank (`west` or `east`), in either order. The defaults are medium and West. There's no time limit for a push.
 
 The computer looks ahead one push at easy, two at medium and four at hard, counting its own, or to the game's end if that's sooner. It makes the push that leaves it the best lead in points there, assuming that both sides push for their own best lead. It chooses among equal pushes at random. What you type while it's thinking is answered afterward.
 
-You can type `play` before or during practice, and you keep your place in line through any number of practice games. When you're paired, your practice ends with no result. Even if it was your own `play` or `rematch` that ended it, you can't push or resign until you type `ready`, so that a push meant for the old board doesn't land on the new one. Your clock is already running.
+You can type `play` before or during practice, and you keep your place in line through any number of practice games. When you're paired, your practice ends with no result. Even if it was your own `play` or `rematch` that ended it, you can't push or resign until you type `ready`, so that a push meant for the old board doesn't land on the new one. Your clock is already running. You only have to do that in the game that ended your practice.
 
-## What's proved
-The proofs cover the game's rules, the computer's choice and the *lobby*, which is the server's record of who is connected, waiting, practicing and playing. They don't cover the connections, or any text that a player sees, including the line that names the winner.
+## What's proved, and what's only tested
+Three things are proved: the game's rules, the computer's choice of push, and the *lobby*, which is the server's record of who is connected, waiting, practicing and playing. The connections are only tested, and so is all the text that a player sees, including the line that names the winner. The rules are also proved to make a push and decide the result without a crash or a hang, but the other proofs don't rule those out.
 
-The game's rules are proved to make a push and decide the result without a crash or a hang. The other proofs don't rule those out.
+`stet prove` checks the proofs, and `stet test --scripts` runs the tests.
 
-**The river**
-- It's always one unbroken path from the source to the sea, and never visits a cell twice or rests against itself.
-- Every cell that isn't river is on exactly one bank, and no dry walk leads from one bank to the other. Every dry cell on the western half of the rim is West's, and on the eastern half East's.
+### Proved of the game
+- The river is always one unbroken path from the source to the sea, and never visits a cell twice or rests against itself. Every other cell is on exactly one bank, and no dry walk leads from one bank to the other. The dry cells on the western half of the rim are West's, and those on the eastern half East's.
+- West goes first, and the banks take turns. A push is accepted just when it's made in turn, at a bend that isn't on the rim, with fewer than 24 pushes made, and leads to a new position. A refused one changes nothing.
+- A push moves the river off the bend, and onto no new cell except the three outside it. The water then takes every shortcut, and the cells that it leaves become silt or lake as the rules say. A new lake is all on one bank, and other dry cells keep what they had, except that silt becomes a farm.
+- The game is over just when no push is legal. Each cell then scores once, for the bank that it's on, and the higher score wins. Equal scores are a draw.
+- The computer chooses among just the pushes that trying every line of play, as deep as its level, would find best. Its choice is made just when it's the computer's turn in the game, and at the level, that it was chosen for, and changes no other game or place in line.
 
-**A push**
-- It's legal just when the river turns at that cell, the cell isn't on the board's rim, fewer than 24 pushes have been made, and the position that it leads to is new.
-- It moves the river off the bend, and onto no new cell except the three outside the bend.
-- From each cell, the water then goes on to the furthest cell downstream that it touches. All that a shortcut skips is abandoned as one stretch.
-- The bend becomes silt. Every other cell that the water leaves is in just one abandoned stretch, which becomes lake if it has three cells or more, and otherwise silt. A new lake is all on one bank.
-- Any other dry cell keeps what it had, except that silt becomes a farm.
-- A farm or a lake that isn't eroded either stays its owner's, or is in the list of those handed to the other bank. Putting those lists and the eroded cells into the news is only tested.
+### Proved of the lobby
+- Nobody is in two games at once, counting practice, or is left in a game whose other player has gone. When you leave, your game or practice ends, and no other does.
+- You can push only for your own bank. Apart from leaving and the clock, only a push or a resignation by one of its players changes a game's board or ends it, and a practice also ends when you're paired. A refused command changes nothing.
+- Unless you're playing a person, `play` makes you East against whoever was waiting on the same word, or else has you wait on it. You keep your place until you leave, type `play` again or begin a game against a person. If you aren't in any game, you can practice, at the level and on the bank that you ask for.
+- You have to type `ready` just when your game against a person ended your practice. Until then you can't push or resign, and your opponent's `ready` doesn't count for you.
+- You can ask for a rematch just when your last game against a person ended by a last push, a resignation or the clock, and neither of you has left or begun another. It begins just when you've both asked since then, and neither has withdrawn by typing `play`. You each have the other bank, and the same time for each push. Nobody can ask in another's name, and neither a request nor a rematch moves anyone else.
+- Each turn against a person has the whole of its 10 minutes or 24 hours, and no command but a push changes the time that's left. When the server checks your clock, your game ends just when it's your turn and that time has gone by. Until that check, even a late push counts.
 
-**A game**
-- West goes first, and the banks take turns. Every legal push that's made in turn is accepted, and done as it was asked for. Any other is refused, and leaves the game as it was.
-- No position comes up twice, and the game is over just when no push is legal.
-- Each bank's score is 1 for each cell of land or silt on its side now, 2 for each farm and 3 for each lake. Every cell counts once. The higher score wins, and equal scores are a draw.
+### Only tested
+- **The board.** The proofs build on the board's shape, which cells touch and the opening position. Random games are compared with a separate, plain version of the rules.
+- **What players are told.** The news, previews, lists of moves, boards, scores and results of those games are compared with the plain version too. Finding the farms and lakes that a push hands over is proved, but putting them and the eroded cells into the news is only tested. Random commands test that players are told just when a request is off, and when to type `ready`. The rest has examples, such as the reason for a refusal, and who wins when a player resigns, leaves or runs out of time.
+- **Lines.** Tests check that a line is read as the right command and run for the client that sent it, which spellings are the same word, and what follows a typo. Random ones check backspaces and telnet's commands, and that a long or unfinished line costs nobody a game, a place in line or any news, and stops no clock.
+- **Connections and time.** Clients that act at once, on a simulated network, test shutdowns and the limit on silence, and that the warning and the loss come on time even if a player stops reading. They also test that a new connection disturbs nobody's place in line, and that a client whose connection ends leaves the lobby and is sent the rest of its news.
+- **Asking the computer.** Tests check that it's asked on each of its turns, and varies among equal pushes. The lobby's proofs don't cover `hint`, so it's only tested that a hint is hard's push, changes nothing and never comes after the practice has ended.
+- **The built server.** It plays 200 games at once and then their rematches, beside a client that never reads, and only refuses a line of 32 MB. Alone, hard pushes within two seconds, and while 50 clients keep it thinking, people's pushes are answered within half a second. It shuts down cleanly under both loads. When it's full, it drops a client that has never finished a line or else turns the newcomer away, and still has the memory to give everyone a hint. It exits with 2 if `--listen` is missing or isn't an address, and with 1 if its port is taken.
 
-**The computer**
-- It chooses among just the best legal pushes for its level: those that trying every line of play, one, two or four pushes deep, would find.
-- A push that it offers is made just when it's the computer's turn, and the push was chosen for that practice's level and for the game as it stands. That changes no other game, and nobody's place in line.
-
-**The lobby**
-- Nobody is in two games at once, counting practice, and nobody is left in a game whose other player has gone.
-- When you leave, your game or practice ends, and no other does. The lobby hands over any news that it still holds for you. Sending it is only tested.
-- If you aren't in a game, you can practice, at the level and on the bank that you ask for.
-- If you aren't playing a person, you can type `play`. You become East against whoever was waiting on the same word. If nobody was, you wait on that word, and keep any practice. Nobody else is moved.
-- You keep your place in line until you leave, type `play` again or begin a game against a person. That a new connection can't disturb it is only tested.
-- No command changes or ends someone else's game, except that `play` or `rematch` ends the practice of whoever it pairs you with.
-- You can push only for your own bank. No command changes your board or ends your game but a push, a resignation or one that pairs you. A push ends the game just when no legal push is left.
-- A refused command changes nothing.
-- You have to type `ready` just when your game against a person ended your practice, whoever's command began it. Until then, you can't push or resign, and your opponent's `ready` doesn't count for you. At any other time, `ready` is refused.
-
-**A rematch**
-- Both players can ask for one after a last push, a resignation or a loss on time, until either leaves or begins another game against a person. At any other time, `rematch` is refused.
-- It begins just when both players have asked since their game ended, and neither request has been withdrawn. Nobody can ask in another's name, and no command but `play` or `rematch` begins a game between people.
-- An accepted `play` withdraws your own request, and leaves the other's unless it begins a game. Telling you both that a request is off is only tested.
-- Each player has the other bank, and the same time for each push.
-- A request that has to wait changes no game, no practice and nobody's place in line. A rematch that begins moves nobody but its two players.
-
-**The clock**
-- In a game between people, each turn has the whole limit: 10 minutes, or 24 hours if the game was begun with a word. A rematch has its last game's limit.
-- The first turn starts when the game does, and each later one at the push before it. No other command changes the time that's left.
-- When the server checks your clock, your game ends just when it's your turn and the whole limit has gone by. Until that check, even a late push counts. That the check comes on time, and that you're named as the loser, is only tested.
-
-## What's only tested
-- The board's shape and which cells touch, which the proofs build on, and the position that a game starts from. Random games are compared with a separate, plain version of the rules.
-- The text that players see. The news of a push, previews, the list of moves, the drawing, the scores and the result are compared with that plain version in random games, and every farm or lake that a player loses is looked for in the news. The rest, such as the reason for a refusal, has examples.
-- That a line is read as the right command and run for the client that sent it, and that when a connection ends, its client leaves the lobby and is sent the rest of its news.
-- That a long or unfinished line costs nobody a game, a place in line or any news, and stops no clock. Random games with such lines are compared with the same games without them. Random words with backspaces and telnet's commands have to meet the word that was meant.
-- That players are told just when a request for a rematch is off, and when to type `ready`. In random sequences of commands, what each is told is compared with what the lobby would then accept.
-- That the computer is asked for its push on each of its turns, that it varies among equal pushes, and that a hint is hard's push and never comes after the practice has ended.
-- That the warning and the loss come on time, with one result for both players, whatever they type and even if they stop reading.
-- Which spellings count as the same word, who is told what, who wins when a player resigns, leaves or runs out of time, what follows a typo, the limits on silence and on a line, and shutdowns. Those tests run the server on a simulated network, with clients that act at once.
-- The built server plays 200 games at once and then their rematches, beside a client that never reads, and then shuts down cleanly. A line of 32 MB is only refused. When it's full, it drops a client that has never finished a line, or else turns the newcomer away. It exits with 1 if its port is taken.
-- Alone with the built server, hard pushes within two seconds for a whole game. While 50 clients keep it thinking, two people's pushes are each answered within half a second, and a shutdown is quick and clean. A full server can give every client a hint without running out of memory.
-
-## What's checked at run time
-- That the opening's river is a sound one.
-- That what follows a line's last stray byte is valid UTF-8, when a backspace comes.
-- That the computer has a push to choose from, and that the game accepts the one that it chose.
-- That a client, a game or a rematch that the lobby looks up is there. If it weren't, that change would be dropped, and the connection that asked for it would end.
+### Checked as it runs
+The server checks that the opening's river is sound, that the computer has a push to choose and the game accepts it, and, when a backspace comes, that what follows the line's last stray byte is valid UTF-8. It also checks that a client, a game or a rematch that the lobby looks up is there. If it weren't, that change would be dropped, and the connection that asked for it would end.
