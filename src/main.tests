@@ -1,5 +1,4 @@
-// The tests in scenes/ run the real main on a simulated network and clock. Each file has one
-// subject.
+// The tests in scenes/ run the real main through this, on a simulated network and clock.
 import server/scenarios
 
 pub fn with_server(scenario: fn()) {
